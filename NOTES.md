@@ -1,0 +1,17 @@
+# Notes
+
+## Open questions
+- **Which instrument, and which file format?** SPEC.md names neither, so the input is JSON Lines, and
+  the signs of the angles and speeds are the ones in README.md. Makers differ on these, and a wrong
+  sign gives a believable but wrong flow. Check a converter against a known tide.
+- **Is a rotor average from part of the rotor wanted?** One is given whenever any height in the rotor
+  has a velocity, with the share of the rotor that it covers. The current is slower near the seabed,
+  so a low coverage is biased, and the reader has to choose a cutoff.
+
+## Rules that must always hold
+1. A velocity is never made from fewer than three good beams, and three good beams always give one.
+2. A velocity made from three beams is marked, and no other is.
+3. A weak echo, a fish or a reading too near the surface never gets into a velocity.
+4. A rejected reading never counts as zero in an average.
+5. Every height appears exactly once in each profile, with a value or a reason.
+6. However the instrument leans or faces, the same current gives the same east, north and up.
