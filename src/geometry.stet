@@ -1,0 +1,49 @@
+// Where each beam points. A direction is a unit vector, with x east, y north and z up.
+import json { Json }
+import vectors { vec3 }
+
+pub type Vector = vectors.Vec3<F64>
+
+pub type Bearing = F64 where -360.0 <= it <= 360.0, "must be from -360 to 360"
+pub type Pitch = F64 where -90.0 <= it <= 90.0, "must be from -90 to 90"
+pub type Roll = F64 where -180.0 <= it <= 180.0, "must be from -180 to 180"
+pub type Slant = F64 where 0.0 <= it < 90.0, "must be at least 0 and under 90"
+
+// The slant is from the instrument's axis. The azimuth is clockwise from its forward mark, as seen
+// from above.
+pub data Beam { slant_deg: Slant, azimuth_deg: Bearing }
+pub Beam is Json
+
+// The heading is clockwise from true north. A positive pitch raises the forward mark, and a
+// positive roll lowers the right side.
+pub data Attitude { heading_deg: F64, pitch_deg: Pitch, roll_deg: Roll }
+
+pub const level = Attitude { heading_deg: 0.0, pitch_deg: 0.0, roll_deg: 0.0 }
+
+// Three beams that span less volume than this lie so nearly in one plane that a velocity from them
+// would be mostly noise. The usual 20° head spans 0.22, and one slanted by only 5° still passes.
+const min_spanned_volume = 0.01
+
+// Rotates a point from its first axis toward its second.
+fn rotate(first: F64, second: F64, degrees: F64) -> (F64, F64) {
+  sin = degrees.to_radians().sin()
+  cos = degrees.to_radians().cos()
+  (first * cos - second * sin, first * sin + second * cos)
+}
+
+pub fn Beam.direction(self, attitude: Attitude) -> Vector {
+  (axial, outward) = rotate(1.0, 0.0, @slant_deg)
+  (forward, right) = rotate(outward, 0.0, @azimuth_deg)
+  (rolled_up, level_right) = rotate(axial, right, attitude.roll_deg)
+  (level_forward, up) = rotate(forward, rolled_up, attitude.pitch_deg)
+  (north, east) = rotate(level_forward, level_right, attitude.heading_deg)
+  vec3(east, north, up)
+}
+
+// Whether the other three beams determine a velocity, whichever one is lost.
+pub fn any_three_suffice(beams: [Beam; 4]) -> Bool {
+  [(0, 1, 2), (0, 1, 3), (0, 2, 3), (1, 2, 3)].all(((a, b, c)) => {
+    normal = beams[a].direction(level).cross(beams[b].direction(level))
+    normal.dot(beams[c].direction(level)).abs() >= min_spanned_volume
+  })
+}

@@ -1,0 +1,54 @@
+import arrays
+
+const axis = Beam { slant_deg: 0.0, azimuth_deg: 0.0 }
+const cos_30 = 0.8660254037844386
+
+fn is_near(a: Vector, b: Vector) -> Bool { (a - b).length() < 1e-9 }
+
+fn head(slant_deg: Slant, azimuths: [Bearing; 4]) -> [Beam; 4] {
+  arrays.map(azimuths, azimuth_deg => Beam { slant_deg, azimuth_deg })
+}
+
+test "azimuth and heading both turn clockwise from north" {
+  forward = Beam { slant_deg: 30.0, azimuth_deg: 0.0 }
+  right = Beam { slant_deg: 30.0, azimuth_deg: 90.0 }
+  facing_east = Attitude { ..level, heading_deg: 90.0 }
+  expect is_near(forward.direction(level), vec3(0.0, 0.5, cos_30))
+  expect is_near(right.direction(level), vec3(0.5, 0.0, cos_30))
+  expect is_near(forward.direction(facing_east), vec3(0.5, 0.0, cos_30))
+  expect is_near(right.direction(facing_east), vec3(0.0, -0.5, cos_30))
+}
+
+test "pitch leans the axis backward, and roll leans it to the right" {
+  expect is_near(axis.direction(Attitude { ..level, pitch_deg: 30.0 }), vec3(0.0, -0.5, cos_30))
+  expect is_near(axis.direction(Attitude { ..level, roll_deg: 30.0 }), vec3(0.5, 0.0, cos_30))
+}
+
+test "roll is about the forward axis, wherever heading and pitch have put that" {
+  attitude = Attitude { heading_deg: 90.0, pitch_deg: 30.0, roll_deg: 30.0 }
+  expect is_near(axis.direction(attitude), vec3(-0.5 * cos_30, -0.5, 0.75))
+}
+
+test "no attitude stretches a beam or bends the head" (
+  a: Beam,
+  b: Beam,
+  heading_deg: Bearing,
+  pitch_deg: Pitch,
+  roll_deg: Roll,
+) {
+  attitude = Attitude { heading_deg, pitch_deg, roll_deg }
+  expect (a.direction(attitude).length() - 1.0).abs() < 1e-9
+  cosine = a.direction(level).dot(b.direction(level))
+  expect (a.direction(attitude).dot(b.direction(attitude)) - cosine).abs() < 1e-9
+}
+
+expect any_three_suffice(head(20.0, [270.0, 90.0, 0.0, 180.0]))
+expect any_three_suffice(head(5.0, [45.0, 135.0, 225.0, 315.0]))
+expect not any_three_suffice(head(0.0, [0.0, 90.0, 180.0, 270.0]))
+
+test "two beams that point the same way don't suffice" {
+  var azimuths: [Bearing; 4] = [0.0, 90.0, 180.0, 270.0]
+  original = each(0..4)
+  azimuths[(original + each(1..4)) % 4] = azimuths[original]
+  expect not any_three_suffice(head(20.0, azimuths))
+}
