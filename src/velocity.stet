@@ -1,0 +1,46 @@
+// Turns the speeds along several beams into one flow.
+import json { Json }
+import vectors { vec3 }
+import ./geometry { Vector }
+
+pub type MetresPerSecond = Decimal(3)
+
+// The range is far beyond any current, so that it holds whatever the fastest readings can give on
+// the narrowest head.
+pub type Speed = MetresPerSecond where -10_000 <= it <= 10_000
+
+pub data Velocity { east_m_s: Speed, north_m_s: Speed, up_m_s: Speed }
+pub Velocity is Json
+
+// The speed is positive away from the instrument.
+pub data BeamSpeed { direction: Vector, speed_m_s: F64 }
+
+fn round_speed(metres_per_second: F64) -> Speed {
+  rounded = MetresPerSecond.from_float(metres_per_second, :half_even)
+    else panic("the beams don't lie in one plane")
+  Speed.of(rounded) else panic("impossible beam speeds were rejected")
+}
+
+// Returns the flow that fits three beams exactly, or four by least squares. The beams must not lie
+// in one plane.
+pub fn fit(beams: [BeamSpeed]) -> Velocity {
+  proved require beams.size >= 3
+
+  // These are the normal equations: the rows of a symmetric matrix, and the right-hand side.
+  zero = vec3(0.0, 0.0, 0.0)
+  var east = zero, north = zero, up = zero, measured = zero
+  for beam in beams {
+    east += beam.direction * beam.direction.x
+    north += beam.direction * beam.direction.y
+    up += beam.direction * beam.direction.z
+    measured += beam.direction * beam.speed_m_s
+  }
+
+  // Cramer's rule solves them.
+  determinant = east.dot(north.cross(up))
+  Velocity {
+    east_m_s: round_speed(measured.dot(north.cross(up)) / determinant),
+    north_m_s: round_speed(measured.dot(up.cross(east)) / determinant),
+    up_m_s: round_speed(measured.dot(east.cross(north)) / determinant),
+  }
+}

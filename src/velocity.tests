@@ -1,0 +1,40 @@
+import ./geometry { Attitude, Beam, Bearing, Pitch, Roll, Slant, level }
+
+// The beams point forward, right, backward and left.
+fn directions(slant_deg: Slant, attitude: Attitude) -> List<Vector> {
+  [0.0, 90.0, 180.0, 270.0].map(azimuth_deg => Beam { slant_deg, azimuth_deg }.direction(attitude))
+}
+
+fn fit_level(slant_deg: Slant, speeds: [F64]) -> Velocity {
+  require speeds.size >= 3
+
+  all = directions(slant_deg, level)
+  fit(List.filled_by(speeds.size, beam => BeamSpeed {
+    direction: all[beam],
+    speed_m_s: speeds[beam],
+  }))
+}
+
+// Opposite beams' difference over 2 sin 30°, and the sum of all four over 4 cos 30°.
+test "four beams that disagree give the textbook answer" {
+  expect fit_level(30.0, [1.0, 0.6, -0.5, -0.1])
+    == Velocity { east_m_s: 0.7, north_m_s: 1.5, up_m_s: 0.289 }
+}
+
+test "three beams are fitted exactly" {
+  expect fit_level(30.0, [1.0, 0.6, -1.0]) == Velocity { east_m_s: 1.2, north_m_s: 2, up_m_s: 0 }
+}
+
+test "any three beams, or all four, recover the flow at any attitude" (
+  flow: Velocity,
+  heading_deg: Bearing,
+  pitch_deg: Pitch,
+  roll_deg: Roll,
+  lost: u8?,
+) {
+  vector = vec3(F64(flow.east_m_s), F64(flow.north_m_s), F64(flow.up_m_s))
+  var beams = directions(20.0, Attitude { heading_deg, pitch_deg, roll_deg })
+    .map(direction => BeamSpeed { direction, speed_m_s: direction.dot(vector) })
+  if lost is some(beam) { _ = beams.remove(beam % 4) }
+  expect fit(beams) == flow
+}
