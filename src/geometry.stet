@@ -4,6 +4,9 @@ import vectors { vec3 }
 
 pub type Vector = vectors.Vec3<F64>
 
+// No sea is deeper than this.
+pub type Distance = F64 where 0.0 <= it <= 11_000.0, "must be from 0 to 11000"
+
 pub type Bearing = F64 where -360.0 <= it <= 360.0, "must be from -360 to 360"
 pub type Pitch = F64 where -90.0 <= it <= 90.0, "must be from -90 to 90"
 pub type Roll = F64 where -180.0 <= it <= 180.0, "must be from -180 to 180"
