@@ -1,4 +1,5 @@
-// Where each beam points. A direction is a unit vector, with x east, y north and z up.
+// The instrument's shape, and where each beam points. A direction is a unit vector, with x east,
+// y north and z up.
 import json { Json }
 import vectors { vec3 }
 
@@ -6,6 +7,7 @@ pub type Vector = vectors.Vec3<F64>
 
 // No sea is deeper than this.
 pub type Distance = F64 where 0.0 <= it <= 11_000.0, "must be from 0 to 11000"
+pub type CellSize = F64 where 0.001 <= it <= 11_000.0, "must be from 0.001 to 11000"
 
 pub type Bearing = F64 where -360.0 <= it <= 360.0, "must be from -360 to 360"
 pub type Pitch = F64 where -90.0 <= it <= 90.0, "must be from -90 to 90"
@@ -16,6 +18,18 @@ pub type Slant = F64 where 0.0 <= it < 90.0, "must be at least 0 and under 90"
 // from above.
 pub data Beam { slant_deg: Slant, azimuth_deg: Bearing }
 pub Beam is Json
+
+pub type Head = [Beam; 4] where any_three_suffice(it), "three of them lie in or near one plane"
+
+pub data Instrument {
+  height_m: Distance,  // of the transducers above the seabed
+  beams: Head,
+  first_cell_m: Distance,             // along a beam, to the middle of the first cell
+  cell_size_m: CellSize,              // along a beam
+  heading_offset_deg: Bearing = 0.0,  // added to each heading, to make it true
+}
+
+pub Instrument is Json
 
 // The heading is clockwise from true north. A positive pitch raises the forward mark, and a
 // positive roll lowers the right side.
@@ -44,7 +58,7 @@ pub fn Beam.direction(self, attitude: Attitude) -> Vector {
 }
 
 // Whether the other three beams determine a velocity, whichever one is lost.
-pub fn any_three_suffice(beams: [Beam; 4]) -> Bool {
+fn any_three_suffice(beams: [Beam; 4]) -> Bool {
   [(0, 1, 2), (0, 1, 3), (0, 2, 3), (1, 2, 3)].all(((a, b, c)) => {
     normal = beams[a].direction(level).cross(beams[b].direction(level))
     normal.dot(beams[c].direction(level)).abs() >= min_spanned_volume

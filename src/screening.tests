@@ -1,0 +1,52 @@
+import ./fixtures { instrument, steady_ping }
+
+const usual = Thresholds { min_echo: 50.0 }
+
+// Lists each rejected reading's cell, beam and reason.
+fn rejections(ping: Ping, thresholds: Thresholds = usual) -> List<(Int, Int, Reason)> {
+  var found = List<(Int, Int, Reason)>()
+  for cell, readings in screen(ping, instrument, thresholds) {
+    for beam, reading in readings {
+      if reading is :rejected(reason) { found.push((cell, beam, reason)) }
+    }
+  }
+
+  found
+}
+
+expect rejections(steady_ping(0)) == []
+expect rejections(steady_ping(9)) == []
+
+test "an echo is weak only below the threshold" {
+  var ping = steady_ping(3)
+  ping.cells[1].echo = [50.0, 50.0, 49.9, 50.0]
+  expect rejections(ping) == [(1, 2, :weak_echo)]
+}
+
+test "a reading needs both its speed and its echo" {
+  var ping = steady_ping(3)
+  ping.cells[0].speed_m_s[1] = none
+  ping.cells[2].echo[3] = none
+  expect rejections(ping) == [(0, 1, :missing), (2, 3, :missing)]
+}
+
+test "an instrument's code for no reading isn't taken as a speed" {
+  var ping = steady_ping(1)
+  ping.cells[0].speed_m_s = [-32.768, 20.0, -20.0, 1e308]
+  expect rejections(ping) == [(0, 0, :impossible_speed), (0, 3, :impossible_speed)]
+}
+
+test "a cell is near the surface once its far edge is farther than the surface" {
+  // The last cell ends 10 m from the transducers, which are 0.5 m up.
+  last_cell = List.filled_by(4, beam => (8, Int(beam), Reason.near_surface))
+  expect rejections(steady_ping(9, depth_m: 10.5)) == []
+  expect rejections(steady_ping(9, depth_m: 10.49)) == last_cell
+
+  waves = Thresholds { ..usual, surface_margin_m: 2.0 }
+  expect rejections(steady_ping(9, depth_m: 12.5), waves) == []
+  expect rejections(steady_ping(9, depth_m: 12.49), waves) == last_cell
+}
+
+test "nothing is kept when the tide leaves the instrument dry" {
+  expect rejections(steady_ping(3, depth_m: 0.0)).count(found => found.2 == :near_surface) == 12
+}
