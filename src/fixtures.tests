@@ -1,6 +1,9 @@
 // An instrument and a ping for tests to start from.
 import ./geometry { Beam, Distance, Instrument }
 import ./ping { Cell, Ping }
+import ./screening { Thresholds }
+
+pub const thresholds = Thresholds { min_echo: 50.0 }
 
 // The beams point forward, right, backward and left. Cell n reaches from n + 1 to n + 2 metres.
 pub const instrument = Instrument {

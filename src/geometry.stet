@@ -57,6 +57,14 @@ pub fn Beam.direction(self, attitude: Attitude) -> Vector {
   vec3(east, north, up)
 }
 
+// Returns where a beam crosses a height above the seabed, counted in cells from the middle of the
+// first. A beam that doesn't rise measures only the seabed, so it crosses none.
+pub fn Instrument.crossing(self, direction: Vector, height_m: F64) -> F64? {
+  if direction.z <= 0.0 or height_m < @height_m { return none }
+  along_beam = (height_m - @height_m) / direction.z
+  (along_beam - @first_cell_m) / @cell_size_m
+}
+
 // Whether the other three beams determine a velocity, whichever one is lost.
 fn any_three_suffice(beams: [Beam; 4]) -> Bool {
   [(0, 1, 2), (0, 1, 3), (0, 2, 3), (1, 2, 3)].all(((a, b, c)) => {

@@ -5,7 +5,14 @@ import ./geometry { Distance, Instrument }
 import ./ping { Ping }
 
 // Why there's no value. Where several reasons apply equally, the first of them is given.
-pub type Reason = near_surface | missing | weak_echo | impossible_speed
+pub type Reason =
+  | above_surface
+  | near_surface
+  | out_of_range
+  | missing
+  | weak_echo
+  | impossible_speed
+
 pub Reason is Json
 
 pub data Sample { speed_m_s: F64, echo: F64 }

@@ -1,6 +1,6 @@
 import ./fixtures { instrument, steady_ping }
 
-const usual = Thresholds { min_echo: 50.0 }
+const usual = fixtures.thresholds
 
 // Lists each rejected reading's cell, beam and reason.
 fn rejections(ping: Ping, thresholds: Thresholds = usual) -> List<(Int, Int, Reason)> {

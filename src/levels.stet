@@ -1,0 +1,99 @@
+// Finds the flow at one height. When the instrument leans, each beam crosses that height in a
+// different cell.
+import arrays
+import format { Flat }
+import json { Json }
+import ./geometry { Attitude, Instrument, Vector }
+import ./heights { Height }
+import ./ping { Ping }
+import ./screening { Reading, Reason, Sample, Thresholds }
+import ./velocity { BeamSpeed, Velocity }
+
+pub data Rejection { reason: Reason }
+pub type Flow = four_beams(Velocity) | three_beams(Velocity) | rejected(Rejection)
+pub Flow is Json { tag = :member("status") }
+
+pub data Level {
+  height_m: Height,
+  flow: Flat<Flow>,
+  beam_rejections: [Reason?; 4],  // none for a good beam
+}
+
+pub Level is Json
+
+pub fn Level.velocity(self) -> Velocity? {
+  match @flow.value {
+    :four_beams(found) | :three_beams(found) => found
+    :rejected(_) => none
+  }
+}
+
+// Returns what a beam read at a position that's counted in cells, from the middle of the first.
+// The cell that holds the position decides whether there's a reading, so a gap is never filled in.
+// Its speed is interpolated toward the next nearest cell's, but only if that one is good too.
+fn read_beam(cells: [[Reading; 4]], beam: Int, position: F64) -> Reading {
+  nearest = (position + 0.5).floor().to_int() else return :rejected(:out_of_range)
+  cell = cells.get(nearest) else return :rejected(:out_of_range)
+  :good(own) = cell[beam] else return cell[beam]
+
+  offset = position - F64(nearest)
+  neighbor = cells.get(if offset < 0.0 { nearest - 1 } else { nearest + 1 }) else return :good(own)
+  :good(other) = neighbor[beam] else return :good(own)
+  :good(Sample {
+    ..own,
+    speed_m_s: own.speed_m_s + (other.speed_m_s - own.speed_m_s) * offset.abs(),
+  })
+}
+
+fn commonest(rejections: [Reason?]) -> Reason {
+  Reason.all.min_by(reason => -rejections.count(found => found == reason))
+    else panic("there are reasons")
+}
+
+// Combines what the four beams read at one height.
+fn combine(height_m: Height, readings: [Reading; 4], directions: [Vector; 4]) -> Level {
+  var good = List<BeamSpeed>(), beam_rejections: [Reason?; 4] = [none; 4]
+  for beam, reading in readings {
+    match reading {
+      :good(sample) =>
+        good.push(BeamSpeed { direction: directions[beam], speed_m_s: sample.speed_m_s })
+      :rejected(reason) => beam_rejections[beam] = reason
+    }
+  }
+
+  flow: Flow = match good.size {
+    4 => :four_beams(velocity.fit(good))
+    3 => :three_beams(velocity.fit(good))
+    else => :rejected(Rejection { reason: commonest(beam_rejections) })
+  }
+
+  Level { height_m, flow: Flat(flow), beam_rejections }
+}
+
+// Returns a level for each of the heights.
+pub fn measure(
+  ping: Ping,
+  heights: [Height],
+  instrument: Instrument,
+  thresholds: Thresholds,
+) -> List<Level> {
+  cells = screening.screen(ping, instrument, thresholds)
+  attitude = Attitude {
+    heading_deg: ping.heading_deg + instrument.heading_offset_deg,
+    pitch_deg: ping.pitch_deg,
+    roll_deg: ping.roll_deg,
+  }
+
+  directions = arrays.map(instrument.beams, beam => beam.direction(attitude))
+
+  heights.map(height_m => {
+    readings: [Reading; 4] = arrays.map([0, 1, 2, 3], beam => {
+      if F64(height_m) > ping.depth_m { return Reading.rejected(:above_surface) }
+      position = instrument.crossing(directions[beam], F64(height_m))
+        else return Reading.rejected(:out_of_range)
+      read_beam(cells, beam, position)
+    })
+
+    combine(height_m, readings, directions)
+  })
+}

@@ -1,0 +1,71 @@
+import ./fixtures { instrument, steady_ping, thresholds }
+
+const steady = Velocity { east_m_s: 2, north_m_s: 1, up_m_s: 0 }
+
+fn level_at(height_m: Height, ping: Ping) -> Level {
+  measure(ping, [height_m], instrument, thresholds)[0]
+}
+
+fn flow_at(height_m: Height, ping: Ping) -> Flow { level_at(height_m, ping).flow.value }
+
+fn rejected(reason: Reason) -> Flow { :rejected(Rejection { reason }) }
+
+fn good(speed_m_s: F64) -> Reading { :good(Sample { speed_m_s, echo: 100.0 }) }
+
+test "every mix of good and weak beams" {
+  is_weak = [each(false, true), each(false, true), each(false, true), each(false, true)]
+  var ping = steady_ping(9)
+  for beam in 0..4 {
+    if is_weak[beam] {
+      ping.cells[4].echo[beam] = 10.0
+      ping.cells[4].speed_m_s[beam] = 7.0
+    }
+  }
+
+  level = level_at(5, ping)
+  expect level.flow.value == match is_weak.count(weak => weak) {
+    0 => Flow.four_beams(steady)
+    1 => Flow.three_beams(steady)
+    else => rejected(:weak_echo)
+  }
+
+  for beam in 0..4 {
+    expect (level.beam_rejections[beam] == :weak_echo) == is_weak[beam]
+  }
+}
+
+test "a height that the beams don't measure has its reason" {
+  expect flow_at(0, steady_ping(9)) == rejected(:out_of_range)
+  expect flow_at(1, steady_ping(9)) == rejected(:out_of_range)
+  expect flow_at(10, steady_ping(9)) == rejected(:out_of_range)
+  expect flow_at(5, steady_ping(0)) == rejected(:out_of_range)
+  expect flow_at(8, steady_ping(9, depth_m: 8.0)) == rejected(:near_surface)
+  expect flow_at(8.001, steady_ping(9, depth_m: 8.0)) == rejected(:above_surface)
+}
+
+test "an instrument that has fallen over measures nothing" {
+  ping = Ping { ..steady_ping(9), roll_deg: each(90.0, -90.0, 180.0) }
+  expect flow_at(each(0, 0.5, 3), ping) == rejected(:out_of_range)
+}
+
+test "the heading offset is added to the heading" {
+  offset = Instrument { ..instrument, heading_offset_deg: -17.0 }
+  levels = measure(Ping { ..steady_ping(9), heading_deg: 107.0 }, [5], offset, thresholds)
+  expect levels[0].velocity() == Velocity { east_m_s: 1, north_m_s: -2, up_m_s: 0 }
+}
+
+test "speeds are interpolated between good cells, and never toward or across a rejected one" {
+  cells = [good(1.0), good(2.0), :rejected(:weak_echo), good(4.0)].map(reading => [reading; 4])
+  expect read_beam(cells, 0, -0.51) == :rejected(:out_of_range)
+  expect read_beam(cells, 0, -0.5) == good(1.0)
+  expect read_beam(cells, 0, 0.25) == good(1.25)
+  expect read_beam(cells, 0, 0.75) == good(1.75)
+  expect read_beam(cells, 0, 1.49) == good(2.0)
+  expect read_beam(cells, 0, 1.5) == :rejected(:weak_echo)
+  expect read_beam(cells, 0, 2.5) == good(4.0)
+  expect read_beam(cells, 0, 3.49) == good(4.0)
+  expect read_beam(cells, 0, each(3.5, 1e300, F64.infinity())) == :rejected(:out_of_range)
+}
+
+expect commonest([:missing, :weak_echo, :weak_echo, none]) == :weak_echo
+expect commonest([none, :weak_echo, :near_surface, none]) == :near_surface
