@@ -1,7 +1,6 @@
 // Finds the flow at one height. When the instrument leans, each beam crosses that height in a
 // different cell.
 import arrays
-import format { Flat }
 import json { Json }
 import ./geometry { Attitude, Instrument, Vector }
 import ./heights { Height }
@@ -15,14 +14,14 @@ pub Flow is Json { tag = :member("status") }
 
 pub data Level {
   height_m: Height,
-  flow: Flat<Flow>,
+  flow: Flow,
   beam_rejections: [Reason?; 4],  // none for a good beam
 }
 
 pub Level is Json
 
 pub fn Level.velocity(self) -> Velocity? {
-  match @flow.value {
+  match @flow {
     :four_beams(found) | :three_beams(found) => found
     :rejected(_) => none
   }
@@ -67,7 +66,7 @@ fn combine(height_m: Height, readings: [Reading; 4], directions: [Vector; 4]) ->
     else => :rejected(Rejection { reason: commonest(beam_rejections) })
   }
 
-  Level { height_m, flow: Flat(flow), beam_rejections }
+  Level { height_m, flow, beam_rejections }
 }
 
 // Returns a level for each of the heights.

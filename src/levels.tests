@@ -6,7 +6,7 @@ fn level_at(height_m: Height, ping: Ping) -> Level {
   measure(ping, [height_m], instrument, thresholds)[0]
 }
 
-fn flow_at(height_m: Height, ping: Ping) -> Flow { level_at(height_m, ping).flow.value }
+fn flow_at(height_m: Height, ping: Ping) -> Flow { level_at(height_m, ping).flow }
 
 fn rejected(reason: Reason) -> Flow { :rejected(Rejection { reason }) }
 
@@ -23,7 +23,7 @@ test "every mix of good and weak beams" {
   }
 
   level = level_at(5, ping)
-  expect level.flow.value == match is_weak.count(weak => weak) {
+  expect level.flow == match is_weak.count(weak => weak) {
     0 => Flow.four_beams(steady)
     1 => Flow.three_beams(steady)
     else => rejected(:weak_echo)
