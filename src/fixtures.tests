@@ -3,7 +3,7 @@ import ./geometry { Beam, Distance, Instrument }
 import ./ping { Cell, Ping }
 import ./screening { Thresholds }
 
-pub const thresholds = Thresholds { min_echo: 50.0 }
+pub const thresholds = Thresholds { min_echo: 50.0, spike_echo: 30.0 }
 
 // The beams point forward, right, backward and left. Cell n reaches from n + 1 to n + 2 metres.
 pub const instrument = Instrument {

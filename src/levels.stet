@@ -86,10 +86,10 @@ pub fn measure(
   directions = arrays.map(instrument.beams, beam => beam.direction(attitude))
 
   heights.map(height_m => {
-    readings: [Reading; 4] = arrays.map([0, 1, 2, 3], beam => {
-      if F64(height_m) > ping.depth_m { return Reading.rejected(:above_surface) }
-      position = instrument.crossing(directions[beam], F64(height_m))
-        else return Reading.rejected(:out_of_range)
+    readings = screening.by_beam(beam => {
+      if F64(height_m) > ping.depth_m { return :rejected(:above_surface) }
+      position =
+        instrument.crossing(directions[beam], F64(height_m)) else return :rejected(:out_of_range)
       read_beam(cells, beam, position)
     })
 

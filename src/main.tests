@@ -4,7 +4,7 @@ import server/scenarios { CommandResult, becomes_true, run_command, start_comman
 const setup_text = `{"instrument":{"height_m":0.5,"first_cell_m":1.5,"cell_size_m":1,"beams":[`
   + `{"slant_deg":30,"azimuth_deg":0},{"slant_deg":30,"azimuth_deg":90},`
   + `{"slant_deg":30,"azimuth_deg":180},{"slant_deg":30,"azimuth_deg":270}]},`
-  + `"screening":{"min_echo":50},`
+  + `"screening":{"min_echo":50,"spike_echo":30},`
   + `"heights":{"lowest_m":2,"highest_m":4,"step_m":1}}`
 
 const ping_line = `{"time":"noon","heading_deg":0,"pitch_deg":0,"roll_deg":0,"depth_m":5,"cells":[`

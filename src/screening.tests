@@ -50,3 +50,54 @@ test "a cell is near the surface once its far edge is farther than the surface" 
 test "nothing is kept when the tide leaves the instrument dry" {
   expect rejections(steady_ping(3, depth_m: 0.0)).count(found => found.2 == :near_surface) == 12
 }
+
+test "a loud echo in one beam is a spike, in any cell" {
+  (cell, beam) = (each(0..5), each(0..4))
+  var ping = steady_ping(5)
+  ping.cells[cell].echo[beam] = 130.0
+  expect rejections(ping) == []
+  ping.cells[cell].echo[beam] = 130.5
+  expect rejections(ping) == [(cell, beam, :spike)]
+}
+
+test "a lone jump in speed is a spike, in any cell and in either direction" {
+  (cell, sign) = (each(0..5), each(1.0, -1.0))
+  var ping = steady_ping(5)
+  ping.cells[cell].speed_m_s[1] = 1.0 + sign
+  expect rejections(ping) == []
+  ping.cells[cell].speed_m_s[1] = 1.0 + sign * 1.01
+  expect rejections(ping) == [(cell, 1, :spike)]
+}
+
+test "a fish may straddle two cells or two beams" {
+  var ping = steady_ping(9)
+  ping.cells[3].speed_m_s[0] = 3.0
+  ping.cells[4].speed_m_s[0] = 3.0
+  ping.cells[7].echo = [100.0, 160.0, 160.0, 100.0]
+  expect rejections(ping) == [(3, 0, :spike), (4, 0, :spike), (7, 1, :spike), (7, 2, :spike)]
+}
+
+test "a shear layer and a band of sediment aren't spikes" {
+  var ping = steady_ping(8)
+  for cell in 4..8 { ping.cells[cell].speed_m_s[0] = 3.0 }
+  ping.cells[2].echo = [160.0, 160.0, 160.0, 160.0]
+  expect rejections(ping) == []
+}
+
+test "rejected readings neither make a spike nor hide one" {
+  var ping = steady_ping(5)
+  ping.cells[1].echo[0] = 10.0
+  ping.cells[2].echo[0] = 200.0
+  for cell in 1..=2 { ping.cells[cell].speed_m_s[0] = 5.0 }
+  expect rejections(ping) == [(1, 0, :weak_echo), (2, 0, :spike)]
+
+  var shallow = steady_ping(5, depth_m: 4.5)
+  for cell in 2..5 { shallow.cells[cell].speed_m_s[0] = 5.0 }
+  expect rejections(shallow).filter(found => found.2 != :near_surface) == [(2, 0, :spike)]
+}
+
+test "of two readings that disagree, neither is called the spike" {
+  var ping = steady_ping(2)
+  ping.cells[0].speed_m_s[0] = 5.0
+  expect rejections(ping) == []
+}
