@@ -5,7 +5,8 @@ const setup_text = `{"instrument":{"height_m":0.5,"first_cell_m":1.5,"cell_size_
   + `{"slant_deg":30,"azimuth_deg":0},{"slant_deg":30,"azimuth_deg":90},`
   + `{"slant_deg":30,"azimuth_deg":180},{"slant_deg":30,"azimuth_deg":270}]},`
   + `"screening":{"min_echo":50,"spike_echo":30},`
-  + `"heights":{"lowest_m":2,"highest_m":4,"step_m":1}}`
+  + `"heights":{"lowest_m":2,"highest_m":4,"step_m":1},`
+  + `"rotor":{"hub_height_m":3.5,"diameter_m":2}}`
 
 const ping_line = `{"time":"noon","heading_deg":0,"pitch_deg":0,"roll_deg":0,"depth_m":5,"cells":[`
   + `{"speed_m_s":[0.5,1,-0.5,-1],"echo":[90,90,90,90]},`
@@ -15,7 +16,9 @@ const ping_line = `{"time":"noon","heading_deg":0,"pitch_deg":0,"roll_deg":0,"de
   + "\n"
 
 // The beams cross 2 m at 0.232 of the way to the second cell, where the right one reads 1.046.
-const profile_line = `{"time":"noon","heights":[{"height_m":2.000,`
+const profile_line = `{"time":"noon","rotor":{"status":"averaged",`
+  + `"east_m_s":2.400,"north_m_s":1.000,"up_m_s":0.000,"speed_m_s":2.600,`
+  + `"coverage":0.500,"heights_used":1,"three_beam_heights":1},"heights":[{"height_m":2.000,`
   + `"flow":{"status":"four_beams","east_m_s":2.046,"north_m_s":1.000,"up_m_s":0.013},`
   + `"beam_rejections":[null,null,null,null]},{"height_m":3.000,`
   + `"flow":{"status":"three_beams","east_m_s":2.400,"north_m_s":1.000,"up_m_s":0.000},`
@@ -79,6 +82,9 @@ test "a wrong setup is refused before any ping is read" with scenarios {
       `"heights": highest_m isn't a whole number of steps above lowest_m`,
     ),
     (`"lowest_m":2`, `"lowest_m":5`, `"heights": lowest_m is above highest_m`),
+    (`"diameter_m":2`, `"diameter_m":8`, `"rotor": it reaches below the seabed`),
+    (`"diameter_m":2`, `"diameter_m":2.001`, "the heights don't span the rotor"),
+    (`"hub_height_m":3.5`, `"hub_height_m":2.499`, "the heights don't span the rotor"),
   )
   with_tool(() => {
     write_file("setup", setup_text.replace(good, bad))

@@ -2,9 +2,11 @@
 import json { Json }
 import ./geometry { Instrument }
 import ./heights { Heights }
+import ./rotor { Rotor }
 import ./screening { Thresholds }
 
-pub data Setup { instrument: Instrument, screening: Thresholds, heights: Heights }
+pub data Setup { instrument: Instrument, screening: Thresholds, heights: Heights, rotor: Rotor }
+  where rotor.is_within(heights), "the heights don't span the rotor"
 
 pub Setup is Json
 

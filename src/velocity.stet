@@ -21,6 +21,10 @@ fn round_speed(metres_per_second: F64) -> Speed {
   Speed.of(rounded) else panic("impossible beam speeds were rejected")
 }
 
+pub fn Velocity.horizontal_speed(self) -> Speed {
+  round_speed(F64(@east_m_s).hypot(F64(@north_m_s)))
+}
+
 // Returns the flow that fits three beams exactly, or four by least squares. The beams must not lie
 // in one plane.
 pub fn fit(beams: [BeamSpeed]) -> Velocity {

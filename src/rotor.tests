@@ -1,0 +1,75 @@
+import ./levels { Flow, Rejection }
+
+const rotor = Rotor { hub_height_m: 10, diameter_m: 4 }
+const lost = Flow.rejected(Rejection { reason: :weak_echo })
+
+fn eastward(east_m_s: Speed) -> Flow { :four_beams(Velocity { east_m_s, north_m_s: 0, up_m_s: 0 }) }
+
+// The levels are a metre apart from 7.5 m up, so the second to the fifth cover the disc. They hold
+// 0.1955, 0.3045, 0.3045 and 0.1955 of it.
+fn average(flows: [Flow; 6]) -> Average {
+  rotor.average(
+    List.filled_by(6, at => {
+      Level { height_m: heights.Metres(at) + 7.5, flow: flows[at], beam_rejections: [none; 4] }
+    }),
+    1,
+  )
+}
+
+fn mean(flows: [Flow; 6]) -> Mean {
+  :averaged(found) = average(flows) else panic("there's no average")
+  found
+}
+
+test "each height counts by its area, and those outside the disc don't count" {
+  found = mean([eastward(9), eastward(1), eastward(2), eastward(2), eastward(1), lost])
+  expect (found.east_m_s, found.coverage, found.heights_used) == (1.609, 1, 4)
+}
+
+test "a rejected height lowers the coverage, and not the average" {
+  flow = Velocity { east_m_s: 3, north_m_s: -4, up_m_s: 0.1 }
+  expect mean([
+    :three_beams(flow),
+    :four_beams(flow),
+    lost,
+    :three_beams(flow),
+    :four_beams(flow),
+    lost,
+  ])
+    == Mean {
+      east_m_s: 3,
+      north_m_s: -4,
+      up_m_s: 0.1,
+      speed_m_s: 5,
+      coverage: 0.695,
+      heights_used: 3,
+      three_beam_heights: 1,
+    }
+}
+
+test "a measured zero does count" {
+  expect mean([lost, lost, eastward(0), eastward(2), lost, lost]).east_m_s == 1
+}
+
+test "opposite flows cancel in the velocity, and not in the speed" {
+  found = mean([lost, lost, eastward(-2), eastward(2), lost, lost])
+  expect (found.east_m_s, found.speed_m_s) == (0, 2)
+}
+
+expect average([eastward(1), lost, lost, lost, lost, eastward(1)]) == :no_data
+
+test "the bands' areas match a count of thin strips" {
+  height_m: Height = each(7.6, 8.25, 10, 11.3)
+  var strips = 0.0
+  for strip in 0..10_000 {
+    above_hub = F64(height_m) - 10.5 + (F64(strip) + 0.5) / 10_000.0
+    if above_hub.abs() < 2.0 {
+      strips += 2.0 * (4.0 - above_hub * above_hub).sqrt() / 10_000.0
+    }
+  }
+
+  expect (F64(rotor.area_at(height_m, 1)) / 1e9 - strips / (4.0 * pi)).abs() < 1e-6
+}
+
+expect rotor.area_at(10, 50) == whole_disc
+expect Rotor { hub_height_m: 5500, diameter_m: 11_000 }.area_at(0, 0.001) == 1
