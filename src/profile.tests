@@ -1,0 +1,142 @@
+// These tests put an instrument in a made-up sea, work out what it would read, and expect the sea's
+// flow back. The sea has its own geometry, by quaternions, and calls none of the program's.
+import vectors { vec3 }
+import extra/space { Quat }
+import ./fixtures
+import ./geometry { Beam, Instrument, Vector }
+import ./heights { Heights }
+import ./ping { Cell }
+import ./rotor { Rotor }
+import ./velocity { Velocity }
+
+// The head is uneven, so that symmetry can't hide a swapped beam or sign.
+const site = Setup {
+  instrument: Instrument {
+    ..fixtures.instrument,
+    beams: [
+      Beam { slant_deg: 20.0, azimuth_deg: 310.0 },
+      Beam { slant_deg: 25.0, azimuth_deg: 135.0 },
+      Beam { slant_deg: 22.0, azimuth_deg: 40.0 },
+      Beam { slant_deg: 19.0, azimuth_deg: 228.0 },
+    ],
+  },
+  screening: fixtures.thresholds,
+  heights: Heights { lowest_m: 0, highest_m: 30, step_m: 0.5 },
+  rotor: Rotor { hub_height_m: 12, diameter_m: 16 },
+}
+
+const cell_count = 40
+
+type Heading = Int where 0 <= it < 360
+type Tilt = Int where -15 <= it <= 15
+type Depth = Int where 0 <= it <= 50
+type CellNumber = Int where 0 <= it < cell_count
+type BeamNumber = Int where 0 <= it < 4
+
+data Pose { heading: Heading, pitch: Tilt, roll: Tilt }
+
+fn turn(axis: Vector, degrees: F64, vector: Vector) -> Vector {
+  rotation = Quat.from_axis_angle(axis, degrees.to_radians()) else panic("the axis has a length")
+  rotation.rotate(vector)
+}
+
+fn Pose.aim(self, beam: Beam) -> Vector {
+  (east, north, up) = (vec3(1.0, 0.0, 0.0), vec3(0.0, 1.0, 0.0), vec3(0.0, 0.0, 1.0))
+  on_head = turn(up, -beam.azimuth_deg, turn(east, -beam.slant_deg, up))
+  turn(up, -F64(@heading), turn(east, F64(@pitch), turn(north, F64(@roll), on_head)))
+}
+
+fn sheared(height_m: F64) -> Vector {
+  vec3(1.0 + 0.08 * height_m, 0.5 - 0.04 * height_m, 0.004 * height_m)
+}
+
+fn uniform(_height_m: F64) -> Vector { vec3(-3.0, 4.0, 0.1) }
+
+fn listen(pose: Pose, depth: Depth, flow_at: fn(F64) -> Vector) -> Ping {
+  var cells = List.filled(cell_count, Cell { speed_m_s: [none; 4], echo: [100.0; 4] })
+  for at, edit cell in cells {
+    for number, beam in site.instrument.beams {
+      aim = pose.aim(beam)
+      cell.speed_m_s[number] = flow_at(0.5 + (F64(at) + 1.5) * aim.z).dot(aim)
+    }
+  }
+
+  Ping {
+    time: "noon",
+    heading_deg: F64(pose.heading),
+    pitch_deg: F64(pose.pitch),
+    roll_deg: F64(pose.roll),
+    depth_m: F64(depth),
+    cells,
+  }
+}
+
+// Weak echoes come anywhere, and a fish comes alone in its cell.
+data Faults { weak: List<(CellNumber, BeamNumber)>, fish: List<(CellNumber, BeamNumber)> }
+
+// Gives a wrong speed to each faulty reading, and to each that the surface drowns.
+fn spoil(take clean: Ping, faults: Faults, wrong_m_s: F64) -> Ping {
+  var spoiled = clean
+  for (at, beam) in faults.weak { spoiled.cells[at].echo[beam] = 20.0 }
+  for (at, beam) in faults.fish {
+    if spoiled.cells[at].echo.all(echo => echo == 100.0) { spoiled.cells[at].echo[beam] = 170.0 }
+  }
+
+  depth_m = spoiled.depth_m
+  for at, edit cell in spoiled.cells {
+    for beam in 0..4 {
+      if cell.echo[beam] != 100.0 or F64(at) + 2.5 > depth_m { cell.speed_m_s[beam] = wrong_m_s }
+    }
+  }
+
+  spoiled
+}
+
+test "a sheared current comes back at the right heights, however the instrument leans" (
+  pose: Pose,
+) {
+  profile = straighten(listen(pose, 50, sheared), site)
+  for level in profile.heights.filter(level => 2 <= level.height_m <= 25) {
+    :four_beams(found) = level.flow else panic("a beam was lost at {level.height_m} m")
+    vector = vec3(F64(found.east_m_s), F64(found.north_m_s), F64(found.up_m_s))
+    expect (vector - sheared(F64(level.height_m))).length() < 1e-9
+  }
+
+  // Over a disc, an even shear averages to the flow at the hub.
+  :averaged(mean) = profile.rotor else panic("there's no average")
+  expect (mean.east_m_s, mean.north_m_s, mean.up_m_s, mean.coverage) == (1.96, 0.02, 0.048, 1)
+}
+
+test "faults cost heights, but leave every value and the average right" (
+  pose: Pose,
+  depth: Depth,
+  faults: Faults,
+) {
+  profile = straighten(spoil(listen(pose, depth, uniform), faults, 0.0), site)
+  expect profile.heights.map(level => level.height_m.units) == List.filled_by(61, at => at * 500)
+  for found in profile.heights.filter_map(level => level.velocity()) {
+    expect found == Velocity { east_m_s: -3, north_m_s: 4, up_m_s: 0.1 }
+  }
+
+  in_rotor =
+    profile.heights.count(level => 4 <= level.height_m <= 20 and level.velocity() is not none)
+  match profile.rotor {
+    :no_data => expect in_rotor == 0
+    :averaged(mean) => {
+      expect (mean.east_m_s, mean.north_m_s, mean.up_m_s, mean.speed_m_s) == (-3, 4, 0.1, 5)
+      expect mean.heights_used == in_rotor
+      expect (mean.coverage == 1) == (in_rotor == 33)
+    }
+  }
+}
+
+test "what a rejected reading says makes no difference" (
+  pose: Pose,
+  depth: Depth,
+  faults: Faults,
+  wrong_cm_s: i16,
+) {
+  clean = listen(pose, depth, sheared)
+  expect straighten(spoil(clean, faults, 0.0), site)
+    == straighten(spoil(clean, faults, F64(wrong_cm_s % 2000) / 100.0), site)
+}
