@@ -1,4 +1,4 @@
-// Finds the flow at one height. When the instrument leans, each beam crosses that height in a
+// Finds the flow at each height. When the instrument leans, each beam crosses a height in a
 // different cell.
 import arrays
 import json { Json }
@@ -27,6 +27,16 @@ pub fn Level.velocity(self) -> Velocity? {
   }
 }
 
+// Four good beams give a velocity, three give a marked one, and fewer give one of their reasons.
+pub spec fn Level.agrees_with_beams(self) -> Bool {
+  good = @beam_rejections.count(rejection => rejection is none)
+  match @flow {
+    :four_beams(_) => good == 4
+    :three_beams(_) => good == 3
+    :rejected(why) => good < 3 and @beam_rejections.has(why.reason)
+  }
+}
+
 // Returns what a beam read at a position that's counted in cells, from the middle of the first.
 // The cell that holds the position decides whether there's a reading, so a gap is never filled in.
 // Its speed is interpolated toward the next nearest cell's, but only if that one is good too.
@@ -45,12 +55,19 @@ fn read_beam(cells: [[Reading; 4]], beam: Int, position: F64) -> Reading {
 }
 
 fn commonest(rejections: [Reason?]) -> Reason {
+  claim if rejections.any(found => found is not none) { rejections.has(result) }
+
   Reason.all.min_by(reason => -rejections.count(found => found == reason))
     else panic("there are reasons")
 }
 
 // Combines what the four beams read at one height.
 fn combine(height_m: Height, readings: [Reading; 4], directions: [Vector; 4]) -> Level {
+  claim result.height_m == height_m and result.agrees_with_beams()
+  claim every beam in 0..4 {
+    (result.beam_rejections[beam] is none) == (readings[beam] is :good(_))
+  }
+
   var good = List<BeamSpeed>(), beam_rejections: [Reason?; 4] = [none; 4]
   for beam, reading in readings {
     match reading {
@@ -76,6 +93,9 @@ pub fn measure(
   instrument: Instrument,
   thresholds: Thresholds,
 ) -> List<Level> {
+  claim result.size == heights.size
+  claim every at, level in result { level.height_m == heights[at] and level.agrees_with_beams() }
+
   cells = screening.screen(ping, instrument, thresholds)
   attitude = Attitude {
     heading_deg: ping.heading_deg + instrument.heading_offset_deg,

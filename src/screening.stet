@@ -88,9 +88,37 @@ fn reject_spikes(cells: [[Reading; 4]], is_spike: fn(Int, Int) -> Bool) -> List<
   }))
 }
 
+// What's kept is the instrument's own reading, strong and clear of the surface. A reading like that
+// is only lost as a spike, or for an impossible speed.
+spec fn is_screened(
+  reading: Reading,
+  speed: F64?,
+  echo: F64?,
+  min_echo: F64,
+  near_surface: Bool,
+) -> Bool {
+  is_usable =
+    speed is not none and echo is some(strength) and strength >= min_echo and not near_surface
+  match reading {
+    :good(sample) => is_usable and speed == sample.speed_m_s
+    :rejected(reason) => not is_usable or reason is :spike | :impossible_speed
+  }
+}
+
 // Returns the four beams' readings for each of the ping's cells.
 pub fn screen(ping: Ping, instrument: Instrument, thresholds: Thresholds) -> List<[Reading; 4]> {
   claim result.size == ping.cells.size
+  claim every at in 0..result.size {
+    every beam in 0..4 {
+      is_screened(
+        result[at][beam],
+        ping.cells[at].speed_m_s[beam],
+        ping.cells[at].echo[beam],
+        thresholds.min_echo,
+        is_near_surface(at, ping.depth_m, instrument, thresholds),
+      )
+    }
+  }
 
   judged = List.filled_by(ping.cells.size, at => by_beam(beam => {
     if is_near_surface(at, ping.depth_m, instrument, thresholds) { return :rejected(:near_surface) }
