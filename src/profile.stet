@@ -17,6 +17,7 @@ pub fn straighten(ping: Ping, setup: Setup) -> Profile {
   }
 
   claim every level in result.heights { level.agrees_with_beams() }
+  claim setup.rotor.is_fair_average(result.rotor, result.heights, setup.heights.step_m)
 
   measured = levels.measure(ping, setup.heights.list(), setup.instrument, setup.screening)
   Profile {
