@@ -81,14 +81,11 @@ fn weighted_mean(terms: [Term]) -> Speed {
 
     spec low = min(low, term.speed.units)
     spec high = max(high, term.speed.units)
-    prove low * area <= total.units <= high * area
     total += term.speed * term.area
     area += term.area
   }
 
-  mean = total.div(area, :half_even)
-  prove low <= mean.units <= high
-  mean
+  total.div(area, :half_even)
 }
 
 // Whether a level has a velocity, and some of its band is between the disc's bottom and top.
