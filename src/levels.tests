@@ -69,3 +69,22 @@ test "speeds are interpolated between good cells, and never toward or across a r
 
 expect commonest([:missing, :weak_echo, :weak_echo, none]) == :weak_echo
 expect commonest([none, :weak_echo, :near_surface, none]) == :near_surface
+
+test "the fastest readings on the narrowest head still give a velocity" {
+  var narrow = instrument, ping = steady_ping(1)
+  narrow.beams = arrays.map(narrow.beams, beam => geometry.Beam { ..beam, slant_deg: 4.061 })
+  for edit speed in ping.cells[0].speed_m_s { speed = each(20.0, -20.0) }
+  found = measure(ping, [2], narrow, thresholds)[0].velocity() else panic("there's no velocity")
+  expect found.horizontal_speed() < 400
+}
+
+test "no height within the waves' reach has a velocity" (
+  ping: Ping,
+  surface_margin_m: geometry.Distance,
+  height_m: Height,
+) {
+  long = Instrument { ..instrument, cell_size_m: 100.0 }
+  loud = Ping { ..ping, cells: steady_ping(200).cells }
+  level = measure(loud, [height_m], long, Thresholds { ..thresholds, surface_margin_m })[0]
+  if F64(height_m) > ping.depth_m - surface_margin_m { expect level.velocity() is none }
+}

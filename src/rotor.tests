@@ -73,3 +73,9 @@ test "the bands' areas match a count of thin strips" {
 
 expect rotor.area_at(10, 50) == whole_disc
 expect Rotor { hub_height_m: 5500, diameter_m: 11_000 }.area_at(0, 0.001) == 1
+
+test "a rotor of any size averages one height to itself" (any_rotor: Rotor, step_m: Length) {
+  top = min(any_rotor.hub_height_m + any_rotor.diameter_m.div(2, :floor), 11_000)
+  level = Level { height_m: top, flow: eastward(2), beam_rejections: [none; 4] }
+  expect any_rotor.average([level], step_m) is :averaged(mean) and mean.east_m_s == 2
+}
