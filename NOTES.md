@@ -15,3 +15,14 @@
 4. A rejected reading never counts as zero in an average.
 5. Every height appears exactly once in each profile, with a value or a reason.
 6. However the instrument leans or faces, the same current gives the same east, north and up.
+
+## Other rules
+- A beam is good at a height if the cell that it crosses that height in is good. Its speed is
+  interpolated toward the next nearest cell only if that's good too. Gaps are never filled in.
+- Four beams are fitted by least squares, and aren't rejected for disagreeing.
+- A rejected height gives its beams' commonest reason. A tie goes to the first in README.md's table.
+- Each ping is judged alone, so spikes are found across beams and cells, and not across time.
+- There's no limit on tilt, but a beam that points level or downward is out of range.
+- Coverage is rounded down, so 1.000 means the whole disc.
+- Distances and heights are at most 11,000 m. Blank lines are ignored. A setup with an unknown field
+  is refused.
