@@ -41,6 +41,8 @@ pub const level = Attitude { heading_deg: 0.0, pitch_deg: 0.0, roll_deg: 0.0 }
 // would be mostly noise. The usual 20° head spans 0.22, and one slanted by only 5° still passes.
 const min_spanned_volume = 0.01
 
+pub fn by_beam<T>(value: fn(Int) -> T) -> [T; 4] { [value(0), value(1), value(2), value(3)] }
+
 // Rotates a point from its first axis toward its second.
 fn rotate(first: F64, second: F64, degrees: F64) -> (F64, F64) {
   sin = degrees.to_radians().sin()

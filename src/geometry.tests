@@ -1,12 +1,10 @@
-import arrays
-
 const axis = Beam { slant_deg: 0.0, azimuth_deg: 0.0 }
 const cos_30 = 0.8660254037844386
 
 fn is_near(a: Vector, b: Vector) -> Bool { (a - b).length() < 1e-9 }
 
 fn head(slant_deg: Slant, azimuths: [Bearing; 4]) -> [Beam; 4] {
-  arrays.map(azimuths, azimuth_deg => Beam { slant_deg, azimuth_deg })
+  by_beam(beam => Beam { slant_deg, azimuth_deg: azimuths[beam] })
 }
 
 test "azimuth and heading both turn clockwise from north" {

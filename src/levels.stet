@@ -1,8 +1,7 @@
 // Finds the flow at each height. When the instrument leans, each beam crosses a height in a
 // different cell.
-import arrays
 import json { Json }
-import ./geometry { Attitude, Instrument, Vector }
+import ./geometry { Attitude, Instrument, Vector, by_beam }
 import ./heights { Height }
 import ./ping { Ping }
 import ./screening { Reading, Reason, Sample, Thresholds }
@@ -103,10 +102,10 @@ pub fn measure(
     roll_deg: ping.roll_deg,
   }
 
-  directions = arrays.map(instrument.beams, beam => beam.direction(attitude))
+  directions = by_beam(beam => instrument.beams[beam].direction(attitude))
 
   heights.map(height_m => {
-    readings = screening.by_beam(beam => {
+    readings = by_beam(beam => {
       if F64(height_m) > ping.depth_m { return :rejected(:above_surface) }
       position =
         instrument.crossing(directions[beam], F64(height_m)) else return :rejected(:out_of_range)

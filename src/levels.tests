@@ -72,7 +72,7 @@ expect commonest([none, :weak_echo, :near_surface, none]) == :near_surface
 
 test "the fastest readings on the narrowest head still give a velocity" {
   var narrow = instrument, ping = steady_ping(1)
-  narrow.beams = arrays.map(narrow.beams, beam => geometry.Beam { ..beam, slant_deg: 4.061 })
+  narrow.beams = by_beam(beam => geometry.Beam { ..instrument.beams[beam], slant_deg: 4.061 })
   for edit speed in ping.cells[0].speed_m_s { speed = each(20.0, -20.0) }
   found = measure(ping, [2], narrow, thresholds)[0].velocity() else panic("there's no velocity")
   expect found.horizontal_speed() < 400

@@ -1,7 +1,6 @@
 // Decides which readings can be trusted.
-import arrays
 import json { Json }
-import ./geometry { Distance, Instrument }
+import ./geometry { Distance, Instrument, by_beam }
 import ./ping { Ping }
 
 // Why there's no value. Where several reasons apply equally, the first of them is given.
@@ -35,10 +34,6 @@ pub Thresholds is Json
 // to mean that they have no reading.
 const max_speed_m_s = 20.0
 
-pub fn by_beam(reading: fn(Int) -> Reading) -> [Reading; 4] {
-  [reading(0), reading(1), reading(2), reading(3)]
-}
-
 // Some of a beam's sound leaks straight up, and its echo from the surface drowns every cell that
 // reaches farther than the surface is. That distance doesn't depend on slant or tilt.
 fn is_near_surface(
@@ -69,7 +64,7 @@ fn stands_out(peers: [Reading], differs: fn(Sample) -> Bool) -> Bool {
 // A fish is in one beam, so it's louder than the others at the same distance.
 fn is_echo_spike(cell: [Reading; 4], beam: Int, jump: Jump) -> Bool {
   :good(own) = cell[beam] else return false
-  others = arrays.map([1, 2, 3], turn => cell[(beam + turn) % 4])
+  others = [cell[(beam + 1) % 4], cell[(beam + 2) % 4], cell[(beam + 3) % 4]]
   stands_out(others, other => own.echo - other.echo > jump)
 }
 
