@@ -20,6 +20,12 @@ pub data Level {
 pub Level is Json
 
 pub fn Level.velocity(self) -> Velocity? {
+  claim if result is some(given) {
+    @flow == :four_beams(given) or @flow == :three_beams(given)
+  } else {
+    @flow is :rejected(_)
+  }
+
   match @flow {
     :four_beams(found) | :three_beams(found) => found
     :rejected(_) => none
