@@ -52,12 +52,18 @@ fn sheared(height_m: F64) -> Vector {
 
 fn uniform(_height_m: F64) -> Vector { vec3(-3.0, 4.0, 0.1) }
 
-fn listen(pose: Pose, depth: Depth, flow_at: fn(F64) -> Vector) -> Ping {
+fn listen(
+  pose: Pose,
+  depth: Depth,
+  flow_at: fn(F64) -> Vector,
+  instrument: Instrument = site.instrument,
+) -> Ping {
   var cells = List.filled(cell_count, Cell { speed_m_s: [none; 4], echo: [100.0; 4] })
   for at, edit cell in cells {
-    for number, beam in site.instrument.beams {
+    distance_m = instrument.first_cell_m + F64(at) * instrument.cell_size_m
+    for number, beam in instrument.beams {
       aim = pose.aim(beam)
-      cell.speed_m_s[number] = flow_at(0.5 + (F64(at) + 1.5) * aim.z).dot(aim)
+      cell.speed_m_s[number] = flow_at(instrument.height_m + distance_m * aim.z).dot(aim)
     }
   }
 
@@ -139,4 +145,47 @@ test "what a rejected reading says makes no difference" (
   clean = listen(pose, depth, sheared)
   expect straighten(spoil(clean, faults, 0.0), site)
     == straighten(spoil(clean, faults, F64(wrong_cm_s % 2000) / 100.0), site)
+}
+
+// Echoes are just strong enough up to a cell, and too weak from there on.
+fn fade(edit ping: Ping, from: Int) {
+  for at, edit cell in ping.cells {
+    cell.echo = [if at < from { 55.0 } else { 45.0 }; 4]
+  }
+}
+
+// It swims too slowly to be a spike in speed, so only its echo gives it away.
+fn add_slow_fish(edit ping: Ping, at: Int, beam: Int) {
+  edit cell = ping.cells[at]
+  cell.echo[beam] = 120.0
+  cell.speed_m_s[beam] = cell.speed_m_s[beam].map(speed => speed + 0.9)
+}
+
+test "a fish where the echoes fade stays out of a leaning instrument's velocity" {
+  beams = geometry.by_beam(beam => Beam { slant_deg: 20.0, azimuth_deg: F64(beam) * 90.0 })
+  instrument = Instrument { ..fixtures.instrument, beams, first_cell_m: 1.0 }
+  var ping =
+    listen(Pose { heading: 0, pitch: 8, roll: 0 }, 50, _ => vec3(0.0, 3.0, 0.0), instrument)
+  fade(edit ping, 19)
+  add_slow_fish(edit ping, 19, 2)
+  expect straighten(ping, Setup { ..site, instrument }).heights[36] == Level {
+    height_m: 18,
+    flow: :three_beams(Velocity { east_m_s: 0, north_m_s: 3, up_m_s: 0 }),
+    beam_rejections: [none, none, :spike, none],
+  }
+}
+
+test "a fish changes no value, wherever the echoes fade" (
+  pose: Pose,
+  fades_from: CellNumber,
+  beam: BeamNumber,
+) {
+  for at in max(fades_from - 2, 0)..min(fades_from + 3, cell_count) {
+    var ping = listen(pose, 50, uniform)
+    fade(edit ping, fades_from)
+    add_slow_fish(edit ping, at, beam)
+    for found in straighten(ping, site).heights.filter_map(level => level.velocity()) {
+      expect found == Velocity { east_m_s: -3, north_m_s: 4, up_m_s: 0.1 }
+    }
+  }
 }

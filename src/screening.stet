@@ -18,6 +18,10 @@ pub Reason is Json
 pub data Sample { speed_m_s: F64, echo: F64 }
 pub type Reading = good(Sample) | rejected(Reason)
 
+fn Reading.sample(self) -> Sample? {
+  if self is :good(sample) { sample } else { none }
+}
+
 pub type Jump = F64 where it > 0.0, "must be above 0"
 
 // Echoes are in the instrument's own units, so their thresholds have no default.
@@ -54,27 +58,43 @@ fn judge(speed: F64?, strength: F64?, min_echo: F64) -> Reading {
   :good(Sample { speed_m_s, echo })
 }
 
-// Whether a reading differs from at least two of its good peers, and from more than half of them.
-// That leaves alone both sides of a shear layer, and the neighbors of a spike.
-fn stands_out(peers: [Reading], differs: fn(Sample) -> Bool) -> Bool {
-  differing = peers.count(peer => peer is :good(sample) and differs(sample))
-  differing >= 2 and differing * 2 > peers.count(peer => peer is :good(_))
+// Whether a value differs from at least two of its peers, and from more than half of those that are
+// there. That leaves alone both sides of a shear layer, and the neighbors of a spike.
+fn stands_out(peers: [F64?], differs: fn(F64) -> Bool) -> Bool {
+  differing = peers.count(peer => peer is some(value) and differs(value))
+  differing >= 2 and differing * 2 > peers.count(peer => peer is not none)
 }
 
-// A fish is in one beam, so it's louder than the others at the same distance.
-fn is_echo_spike(cell: [Reading; 4], beam: Int, jump: Jump) -> Bool {
+fn other_beams(beam: Int, value: fn(Int) -> F64?) -> [F64?; 3] {
+  [value((beam + 1) % 4), value((beam + 2) % 4), value((beam + 3) % 4)]
+}
+
+fn nearby_cells(at: Int, value: fn(Int) -> F64?) -> [F64?; 4] {
+  [value(at - 2), value(at - 1), value(at + 1), value(at + 2)]
+}
+
+// A fish is in one or two beams, so it's louder than the others at the same distance. A rejected
+// beam may be quiet because the water is, or because it's blocked, so its echo only counts along
+// with those of the nearby cells in the fish's own beam.
+fn is_echo_spike(cell: [Reading; 4], echoes: [[F64?; 4]], at: Int, beam: Int, jump: Jump) -> Bool {
   :good(own) = cell[beam] else return false
-  others = [cell[(beam + 1) % 4], cell[(beam + 2) % 4], cell[(beam + 3) % 4]]
-  stands_out(others, other => own.echo - other.echo > jump)
+  across = other_beams(beam, other => echoes[at][other])
+  as_loud = across.count(peer => peer is some(echo) and not (own.echo - echo > jump))
+  if as_loud >= 2 { return false }
+
+  good_across = other_beams(beam, other => cell[other].sample()?.echo)
+  along = nearby_cells(at, near => (try echoes.get(near))[beam])
+  around = [across[0], across[1], across[2], along[0], along[1], along[2], along[3]]
+  stands_out(good_across, echo => own.echo - echo > jump)
+    or stands_out(around, echo => own.echo - echo > jump)
 }
 
 // A fish swims, so it's faster or slower than the water within two cells of it along the beam.
 fn is_speed_spike(cells: [[Reading; 4]], at: Int, beam: Int, jump: Jump) -> Bool {
   :good(own) = cells[at][beam] else return false
-  nearby =
-    [at - 2, at - 1, at + 1, at + 2].filter_map(near => cells.get(near).map(cell => cell[beam]))
-  stands_out(nearby, other => own.speed_m_s - other.speed_m_s > jump)
-    or stands_out(nearby, other => other.speed_m_s - own.speed_m_s > jump)
+  along = nearby_cells(at, near => (try cells.get(near))[beam].sample()?.speed_m_s)
+  stands_out(along, speed => own.speed_m_s - speed > jump)
+    or stands_out(along, speed => speed - own.speed_m_s > jump)
 }
 
 fn reject_spikes(cells: [[Reading; 4]], is_spike: fn(Int, Int) -> Bool) -> List<[Reading; 4]> {
@@ -120,8 +140,15 @@ pub fn screen(ping: Ping, instrument: Instrument, thresholds: Thresholds) -> Lis
     judge(ping.cells[at].speed_m_s[beam], ping.cells[at].echo[beam], thresholds.min_echo)
   }))
 
-  // Each pass compares only what the last one kept, so bad readings can't outvote a good one.
-  quiet =
-    reject_spikes(judged, (at, beam) => is_echo_spike(judged[at], beam, thresholds.spike_echo))
+  // The surface's echo says nothing of how loud the water is.
+  echoes = List.filled_by(ping.cells.size, at => by_beam(beam => {
+    if judged[at][beam] is :rejected(:near_surface) { none } else { ping.cells[at].echo[beam] }
+  }))
+
+  // Loud fish go first, so that their speeds can't outvote a good one.
+  quiet = reject_spikes(
+    judged,
+    (at, beam) => is_echo_spike(judged[at], echoes, at, beam, thresholds.spike_echo),
+  )
   reject_spikes(quiet, (at, beam) => is_speed_spike(quiet, at, beam, thresholds.spike_speed_m_s))
 }

@@ -101,3 +101,71 @@ test "of two readings that disagree, neither is called the spike" {
   ping.cells[0].speed_m_s[0] = 5.0
   expect rejections(ping) == []
 }
+
+// The ways in which a beam can fail to give a reading, or not.
+type Fault = sound | faded | no_speed | coded_speed | no_echo
+
+fn spoil(edit ping: Ping, at: Int, beam: Int, fault: Fault) {
+  edit cell = ping.cells[at]
+  match fault {
+    :sound => {}
+    :faded => cell.echo[beam] = 45.0
+    :no_speed => cell.speed_m_s[beam] = none
+    :coded_speed => cell.speed_m_s[beam] = -32.768
+    :no_echo => cell.echo[beam] = none
+  }
+}
+
+fn spikes(ping: Ping, thresholds: Thresholds = usual) -> List<(Int, Int)> {
+  rejections(ping, thresholds).filter(found => found.2 == :spike).map(found => (found.0, found.1))
+}
+
+test "whatever is wrong with the beams beside it, a fish is a spike and plain water isn't" {
+  beam = each(0..4)
+  var ping = steady_ping(5)
+  for turn in 1..4 { spoil(edit ping, 2, (beam + turn) % 4, each(Fault.all)) }
+  expect spikes(ping) == []
+  ping.cells[2].echo[beam] = 131.0
+  expect spikes(ping) == [(2, beam)]
+}
+
+test "a fish is a spike even if it's the only reading in the ping that's usable" {
+  (size, fault) = (each(1..=5), each(Fault.faded, :no_speed, :coded_speed))
+  fish = (each(0..size), each(0..4))
+  var ping = steady_ping(size)
+  for at in 0..size {
+    for beam in 0..4 {
+      if (at, beam) != fish { spoil(edit ping, at, beam, fault) }
+    }
+  }
+
+  ping.cells[fish.0].echo[fish.1] = 131.0
+  expect spikes(ping) == [fish]
+}
+
+test "in faded water, a fish may straddle two beams and three cells" {
+  var ping = steady_ping(7)
+  for edit cell in ping.cells { cell.echo = [45.0; 4] }
+  for at in 2..5 { ping.cells[at].echo = [76.0, 76.0, 45.0, 45.0] }
+  expect spikes(ping) == [(2, 0), (2, 1), (3, 0), (3, 1), (4, 0), (4, 1)]
+}
+
+test "two fouled beams don't turn the other two into fish" {
+  var ping = steady_ping(7)
+  for edit cell in ping.cells { cell.echo = [10.0, 10.0, 100.0, 100.0] }
+  expect spikes(ping) == []
+}
+
+test "a band of sediment isn't a spike when one beam misses it" {
+  var ping = steady_ping(5)
+  ping.cells[2].echo = [160.0; 4]
+  spoil(edit ping, 2, each(0..4), each(Fault.all))
+  expect spikes(ping) == []
+}
+
+test "the surface's echo doesn't hide a fish below it" {
+  var ping = steady_ping(5, depth_m: 4.5)
+  ping.cells[2].echo = [160.0, none, none, none]
+  for at in 3..5 { ping.cells[at].echo = [210.0; 4] }
+  expect spikes(ping) == [(2, 0)]
+}
