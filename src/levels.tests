@@ -88,3 +88,11 @@ test "no height within the waves' reach has a velocity" (
   level = measure(loud, [height_m], long, Thresholds { ..thresholds, surface_margin_m })[0]
   if F64(height_m) > ping.depth_m - surface_margin_m { expect level.velocity() is none }
 }
+
+test "a height that's exactly at the surface isn't above it, whatever its digits" {
+  for depth_mm in 2000..9000 by 7 {
+    ping = steady_ping(9, depth_m: F64.from_decimal(depth_mm, -3))
+    expect flow_at(heights.Metres.units(depth_mm), ping) == rejected(:near_surface)
+    expect flow_at(heights.Metres.units(depth_mm + 1), ping) == rejected(:above_surface)
+  }
+}

@@ -38,6 +38,13 @@ pub Thresholds is Json
 // to mean that they have no reading.
 const max_speed_m_s = 20.0
 
+// Whether a value is more than a limit above a base, going by the decimals that they were read
+// from. As floats, 2.2 - 1.2 is over 1, so an excess that's small enough to be rounding doesn't
+// count.
+fn is_over(value: F64, base: F64, limit: F64) -> Bool {
+  value - base - limit > max(value.abs(), base.abs()) * 1e-14
+}
+
 // Some of a beam's sound leaks straight up, and its echo from the surface drowns every cell that
 // reaches farther than the surface is. That distance doesn't depend on slant or tilt.
 fn is_near_surface(
@@ -47,7 +54,7 @@ fn is_near_surface(
   thresholds: Thresholds,
 ) -> Bool {
   far_edge = instrument.first_cell_m + (F64(cell) + 0.5) * instrument.cell_size_m
-  far_edge > depth_m - instrument.height_m - thresholds.surface_margin_m
+  is_over(instrument.height_m + far_edge + thresholds.surface_margin_m, depth_m, 0.0)
 }
 
 // Judges a reading by its own numbers.
@@ -79,22 +86,22 @@ fn nearby_cells(at: Int, value: fn(Int) -> F64?) -> [F64?; 4] {
 fn is_echo_spike(cell: [Reading; 4], echoes: [[F64?; 4]], at: Int, beam: Int, jump: Jump) -> Bool {
   :good(own) = cell[beam] else return false
   across = other_beams(beam, other => echoes[at][other])
-  as_loud = across.count(peer => peer is some(echo) and not (own.echo - echo > jump))
+  as_loud = across.count(peer => peer is some(echo) and not is_over(own.echo, echo, jump))
   if as_loud >= 2 { return false }
 
   good_across = other_beams(beam, other => cell[other].sample()?.echo)
   along = nearby_cells(at, near => (try echoes.get(near))[beam])
   around = [across[0], across[1], across[2], along[0], along[1], along[2], along[3]]
-  stands_out(good_across, echo => own.echo - echo > jump)
-    or stands_out(around, echo => own.echo - echo > jump)
+  stands_out(good_across, echo => is_over(own.echo, echo, jump))
+    or stands_out(around, echo => is_over(own.echo, echo, jump))
 }
 
 // A fish swims, so it's faster or slower than the water within two cells of it along the beam.
 fn is_speed_spike(cells: [[Reading; 4]], at: Int, beam: Int, jump: Jump) -> Bool {
   :good(own) = cells[at][beam] else return false
   along = nearby_cells(at, near => (try cells.get(near))[beam].sample()?.speed_m_s)
-  stands_out(along, speed => own.speed_m_s - speed > jump)
-    or stands_out(along, speed => speed - own.speed_m_s > jump)
+  stands_out(along, speed => is_over(own.speed_m_s, speed, jump))
+    or stands_out(along, speed => is_over(speed, own.speed_m_s, jump))
 }
 
 fn reject_spikes(cells: [[Reading; 4]], is_spike: fn(Int, Int) -> Bool) -> List<[Reading; 4]> {

@@ -169,3 +169,65 @@ test "the surface's echo doesn't hide a fish below it" {
   for at in 3..5 { ping.cells[at].echo = [210.0; 4] }
   expect spikes(ping) == [(2, 0)]
 }
+
+// The number that's read from input that has this many thousandths.
+fn thousandths(count: Int) -> F64 { F64.from_decimal(count, -3) }
+
+test "a speed of 2.2 among speeds of 1.2 isn't over 1 above them" {
+  var ping = steady_ping(5)
+  for at, edit cell in ping.cells {
+    cell.speed_m_s[0] = if at == 2 { 2.2 } else { 1.2 }
+  }
+
+  expect rejections(ping) == []
+}
+
+test "a jump in speed is a spike from just over the threshold, whatever its digits" {
+  (jump, sign) = (each(100, 800, 1000), each(1, -1))
+  thresholds = Thresholds { ..usual, spike_speed_m_s: thousandths(jump) }
+  for water in -6000..6000 by 37 {
+    var ping = steady_ping(5)
+    for edit cell in ping.cells { cell.speed_m_s[0] = thousandths(water) }
+    ping.cells[2].speed_m_s[0] = thousandths(water + sign * jump)
+    expect spikes(ping, thresholds) == []
+    ping.cells[2].speed_m_s[0] = thousandths(water + sign * (jump + 1))
+    expect spikes(ping, thresholds) == [(2, 0)]
+  }
+}
+
+test "a jump in echo is a spike from just over the threshold, whatever its digits" {
+  (jump, fault) = (each(300, 12_700, 30_000), each(Fault.sound, :no_speed, :no_echo))
+  thresholds = Thresholds { ..usual, min_echo: -90.0, spike_echo: thousandths(jump) }
+  for water in -90_000..200_000 by 1300 {
+    var ping = steady_ping(5)
+    for edit cell in ping.cells { cell.echo = [thousandths(water); 4] }
+    for beam in 1..4 { spoil(edit ping, 2, beam, fault) }
+    ping.cells[2].echo[0] = thousandths(water + jump)
+    expect spikes(ping, thresholds) == []
+    ping.cells[2].echo[0] = thousandths(water + jump + 1)
+    expect spikes(ping, thresholds) == [(2, 0)]
+  }
+}
+
+test "a cell that ends exactly at the surface less the margin is kept" {
+  deployed = Instrument { ..instrument, height_m: 0.7, first_cell_m: 1.7, cell_size_m: 1.1 }
+  waves = Thresholds { ..usual, surface_margin_m: 1.0 }
+  cells = screen(steady_ping(24, depth_m: 28.15), deployed, waves)
+  expect cells[22].all(reading => reading is :good(_))
+  expect cells[23].all(reading => reading == :rejected(:near_surface))
+
+  for at in 0..9000 {
+    depth_mm = 3950 + at * 1100
+    expect not is_near_surface(at, thousandths(depth_mm), deployed, waves)
+    expect is_near_surface(at, thousandths(depth_mm - 1), deployed, waves)
+  }
+}
+
+test "the allowance for rounding suits echoes in any units" {
+  exponent = each(-300, -15, 0, 15, 300)
+  (base, jump) = (F64.from_decimal(1200, exponent), F64.from_decimal(1000, exponent))
+  expect not is_over(F64.from_decimal(2200, exponent), base, jump)
+  expect is_over(F64.from_decimal(2201, exponent), base, jump)
+}
+
+expect is_over(F64.max_value(), -F64.max_value(), 30.0)
