@@ -1,7 +1,7 @@
 // Decides which readings can be trusted.
 import json { Json }
 import ./geometry { Distance, Instrument, by_beam }
-import ./ping { Ping }
+import ./ping { Cell, Ping }
 
 // Why there's no value. Where several reasons apply equally, the first of them is given.
 pub type Reason =
@@ -45,6 +45,26 @@ fn is_over(value: F64, base: F64, limit: F64) -> Bool {
   value - base - limit > max(value.abs(), base.abs()) * 1e-14
 }
 
+// A number of up to a million either way, that's written to six places.
+pub type Millionths = Int where -1_000_000_000_000 <= it <= 1_000_000_000_000
+
+// Rounding never decides whether such a number is over a threshold.
+pub proof fn is_over_is_exact(value: Millionths, base: Millionths, limit: Millionths) {
+  claim is_over(F64(value) / 1e6, F64(base) / 1e6, F64(limit) / 1e6) == (value - base > limit)
+
+  excess = F64(value) / 1e6 - F64(base) / 1e6 - F64(limit) / 1e6
+  size = max((F64(value) / 1e6).abs(), (F64(base) / 1e6).abs())
+  prove 0.0 <= size <= 1.1e6
+  prove if value - base > limit { excess > 5e-7 }
+  prove if value - base < limit { excess < -5e-7 }
+  prove if value - base == limit and value.abs() >= base.abs() and value != 0 {
+    excess <= size * 1e-14
+  }
+
+  prove if value - base == limit and value.abs() < base.abs() { excess <= size * 1e-14 }
+  prove if value == 0 and base == 0 and limit == 0 { excess <= size * 1e-14 }
+}
+
 // Some of a beam's sound leaks straight up, and its echo from the surface drowns every cell that
 // reaches farther than the surface is. That distance doesn't depend on slant or tilt.
 fn is_near_surface(
@@ -83,14 +103,65 @@ fn nearby_cells(at: Int, value: fn(Int) -> F64?) -> [F64?; 4] {
 // A fish is in one or two beams, so it's louder than the others at the same distance. A rejected
 // beam may be quiet because the water is, or because it's blocked, so its echo only counts along
 // with those of the nearby cells in the fish's own beam.
-fn is_echo_spike(cell: [Reading; 4], echoes: [[F64?; 4]], at: Int, beam: Int, jump: Jump) -> Bool {
+fn is_echo_spike(
+  cell: [Reading; 4],
+  ping: Ping,
+  at: Int,
+  beam: Int,
+  instrument: Instrument,
+  thresholds: Thresholds,
+) -> Bool {
+  proved require 0 <= at < ping.cells.size and 0 <= beam < 4
+  proved require every other in 0..4 {
+    if cell[other] is :good(peer) { identical(ping.cells[at].echo[other], some(peer.echo)) }
+  }
+
+  claim if has_even_echo(ping, at, beam, thresholds.spike_echo) { not result } by { cases beam }
+  claim if has_lone_loud_echo(ping, at, beam, thresholds.spike_echo) and cell[beam] is :good(_) {
+    result
+  } by {
+    cases beam
+  }
+
+  jump = thresholds.spike_echo
   :good(own) = cell[beam] else return false
-  across = other_beams(beam, other => echoes[at][other])
+  across = other_beams(beam, other => ping.cells[at].echo[other])
   as_loud = across.count(peer => peer is some(echo) and not is_over(own.echo, echo, jump))
   if as_loud >= 2 { return false }
 
   good_across = other_beams(beam, other => cell[other].sample()?.echo)
-  along = nearby_cells(at, near => (try echoes.get(near))[beam])
+  along = nearby_cells(at, near => {
+    // The surface's echo says nothing of how loud the water is.
+    if is_near_surface(near, ping.depth_m, instrument, thresholds) { return none }
+    (try ping.cells.get(near)).echo[beam]
+  })
+
+  prove if has_even_echo(ping, at, beam, jump) {
+    along.all(peer => not is_far_above(own.echo, peer, jump))
+  }
+
+  prove if has_even_echo(ping, at, beam, jump) {
+    across.all(peer => not is_far_above(own.echo, peer, jump))
+  } by {
+    cases beam
+  }
+
+  prove if has_even_echo(ping, at, beam, jump) {
+    good_across.all(peer => not is_far_above(own.echo, peer, jump))
+  } by {
+    cases beam
+  }
+
+  prove if has_lone_loud_echo(ping, at, beam, jump) {
+    along.all(peer => peer is none or is_far_above(own.echo, peer, jump))
+  }
+
+  prove if has_lone_loud_echo(ping, at, beam, jump) {
+    across.count(peer => is_far_above(own.echo, peer, jump)) >= 2
+  } by {
+    cases beam
+  }
+
   around = [across[0], across[1], across[2], along[0], along[1], along[2], along[3]]
   stands_out(good_across, echo => is_over(own.echo, echo, jump))
     or stands_out(around, echo => is_over(own.echo, echo, jump))
@@ -104,58 +175,173 @@ fn is_speed_spike(cells: [[Reading; 4]], at: Int, beam: Int, jump: Jump) -> Bool
     or stands_out(along, speed => is_over(speed, own.speed_m_s, jump))
 }
 
-fn reject_spikes(cells: [[Reading; 4]], is_spike: fn(Int, Int) -> Bool) -> List<[Reading; 4]> {
-  List.filled_by(cells.size, at => by_beam(beam => {
-    if is_spike(at, beam) { :rejected(:spike) } else { cells[at][beam] }
-  }))
+// The first thing that's wrong with a reading, apart from how it compares with others.
+spec fn own_fault(cell: Cell, beam: Int, min_echo: F64, near_surface: Bool) -> Reason? {
+  if near_surface { return :near_surface }
+  speed = cell.speed_m_s[beam] else return :missing
+  echo = cell.echo[beam] else return :missing
+  if not (echo >= min_echo) { return :weak_echo }
+  if -20.0 <= speed <= 20.0 { none } else { :impossible_speed }
 }
 
-// What's kept is the instrument's own reading, strong and clear of the surface. A reading like that
-// is only lost as a spike, or for an impossible speed.
-spec fn is_screened(
-  reading: Reading,
-  speed: F64?,
-  echo: F64?,
-  min_echo: F64,
-  near_surface: Bool,
-) -> Bool {
-  is_usable =
-    speed is not none and echo is some(strength) and strength >= min_echo and not near_surface
+// Whether something is true of each of the ping's other cells within two of this one.
+spec fn all_nearby(ping: Ping, at: Int, holds: fn(Cell) -> Bool) -> Bool {
+  [at - 2, at - 1, at + 1, at + 2].all(
+    near => near < 0 or near >= ping.cells.size or holds(ping.cells[near])
+  )
+}
+
+spec fn is_far_above(value: F64?, base: F64?, jump: Jump) -> Bool {
+  value is some(high) and base is some(low) and is_over(high, low, jump)
+}
+
+spec fn quieter_beams(cell: Cell, beam: Int, jump: Jump) -> Int {
+  [0, 1, 2, 3].count(
+    other => other != beam and is_far_above(cell.echo[beam], cell.echo[other], jump)
+  )
+}
+
+// No echo around this one is much quieter.
+spec fn has_even_echo(ping: Ping, at: Int, beam: Int, jump: Jump) -> Bool {
+  quieter_beams(ping.cells[at], beam, jump) == 0
+    and all_nearby(
+      ping,
+      at,
+      near => not is_far_above(ping.cells[at].echo[beam], near.echo[beam], jump),
+    )
+}
+
+// No nearby speed in this beam is much different.
+spec fn has_even_speed(ping: Ping, at: Int, beam: Int, jump: Jump) -> Bool {
+  own = ping.cells[at].speed_m_s[beam]
+  all_nearby(ping, at, near => {
+    not is_far_above(own, near.speed_m_s[beam], jump)
+      and not is_far_above(near.speed_m_s[beam], own, jump)
+  })
+}
+
+// This echo is much louder than two other beams', and than each nearby one in its own beam. It
+// doesn't matter whether those readings are good.
+spec fn has_lone_loud_echo(ping: Ping, at: Int, beam: Int, jump: Jump) -> Bool {
+  quieter_beams(ping.cells[at], beam, jump) >= 2 and all_nearby(ping, at, near => {
+    near.echo[beam] is none or is_far_above(ping.cells[at].echo[beam], near.echo[beam], jump)
+  })
+}
+
+// A reading with a fault is rejected for it. Any other is kept as it was read, or is a spike.
+spec fn is_judged(reading: Reading, speed: F64?, fault: Reason?) -> Bool {
   match reading {
-    :good(sample) => is_usable and speed == sample.speed_m_s
-    :rejected(reason) => not is_usable or reason is :spike | :impossible_speed
+    :good(sample) => fault is none and identical(speed, some(sample.speed_m_s))
+    :rejected(reason) => reason == (fault else :spike)
   }
+}
+
+// Screens a cell for everything but spikes in speed.
+fn screen_cell(
+  ping: Ping,
+  at: Size,
+  instrument: Instrument,
+  thresholds: Thresholds,
+) -> [Reading; 4] {
+  require at < ping.cells.size
+
+  spec near_surface = is_near_surface(at, ping.depth_m, instrument, thresholds)
+  claim every beam in 0..4 {
+    is_judged(
+      result[beam],
+      ping.cells[at].speed_m_s[beam],
+      own_fault(ping.cells[at], beam, thresholds.min_echo, near_surface),
+    )
+  }
+
+  claim every beam in 0..4 {
+    if has_even_echo(ping, at, beam, thresholds.spike_echo) {
+      result[beam] is not :rejected(:spike)
+    }
+  }
+
+  claim every beam in 0..4 {
+    if has_lone_loud_echo(ping, at, beam, thresholds.spike_echo) { result[beam] is :rejected(_) }
+  }
+
+  if is_near_surface(at, ping.depth_m, instrument, thresholds) {
+    return [:rejected(:near_surface); 4]
+  }
+
+  cell = ping.cells[at]
+  judged = by_beam(beam => judge(cell.speed_m_s[beam], cell.echo[beam], thresholds.min_echo))
+  reject_spikes(judged, beam => is_echo_spike(judged, ping, at, beam, instrument, thresholds))
+}
+
+fn reject_spikes(cell: [Reading; 4], is_spike: fn(Int) -> Bool) -> [Reading; 4] {
+  by_beam(beam => if is_spike(beam) { :rejected(:spike) } else { cell[beam] })
 }
 
 // Returns the four beams' readings for each of the ping's cells.
 pub fn screen(ping: Ping, instrument: Instrument, thresholds: Thresholds) -> List<[Reading; 4]> {
   claim result.size == ping.cells.size
-  claim every at in 0..result.size {
+
+  // A reading with a fault is rejected for it. Any other is kept as it was read, or is a spike.
+  claim every at, cell in ping.cells {
     every beam in 0..4 {
-      is_screened(
+      near_surface = is_near_surface(at, ping.depth_m, instrument, thresholds)
+      is_judged(
         result[at][beam],
-        ping.cells[at].speed_m_s[beam],
-        ping.cells[at].echo[beam],
-        thresholds.min_echo,
-        is_near_surface(at, ping.depth_m, instrument, thresholds),
+        cell.speed_m_s[beam],
+        own_fault(cell, beam, thresholds.min_echo, near_surface),
       )
     }
   }
 
-  judged = List.filled_by(ping.cells.size, at => by_beam(beam => {
-    if is_near_surface(at, ping.depth_m, instrument, thresholds) { return :rejected(:near_surface) }
-    judge(ping.cells[at].speed_m_s[beam], ping.cells[at].echo[beam], thresholds.min_echo)
-  }))
+  // Even water is never taken for a fish.
+  claim every at in 0..ping.cells.size {
+    every beam in 0..4 {
+      if has_even_echo(ping, at, beam, thresholds.spike_echo)
+          and has_even_speed(ping, at, beam, thresholds.spike_speed_m_s) {
+        result[at][beam] is not :rejected(:spike)
+      }
+    }
+  }
 
-  // The surface's echo says nothing of how loud the water is.
-  echoes = List.filled_by(ping.cells.size, at => by_beam(beam => {
-    if judged[at][beam] is :rejected(:near_surface) { none } else { ping.cells[at].echo[beam] }
-  }))
+  // A lone, loud fish is never kept, whatever is wrong with the readings around it.
+  claim every at in 0..ping.cells.size {
+    every beam in 0..4 {
+      if has_lone_loud_echo(ping, at, beam, thresholds.spike_echo) {
+        result[at][beam] is :rejected(_)
+      }
+    }
+  }
 
-  // Loud fish go first, so that their speeds can't outvote a good one.
-  quiet = reject_spikes(
-    judged,
-    (at, beam) => is_echo_spike(judged[at], echoes, at, beam, thresholds.spike_echo),
-  )
-  reject_spikes(quiet, (at, beam) => is_speed_spike(quiet, at, beam, thresholds.spike_speed_m_s))
+  // Speeds are compared last, so that those of bad readings can't outvote a good one.
+  quiet = List.filled_by(ping.cells.size, at => screen_cell(ping, at, instrument, thresholds))
+  prove every at in 0..quiet.size {
+    every beam in 0..4 {
+      if has_even_speed(ping, at, beam, thresholds.spike_speed_m_s) {
+        not is_speed_spike(quiet, at, beam, thresholds.spike_speed_m_s)
+      }
+    }
+  } by {
+    even_speed_is_no_spike(ping, quiet, at, beam, thresholds.spike_speed_m_s)
+  }
+
+  List.filled_by(quiet.size, at => {
+    reject_spikes(quiet[at], beam => is_speed_spike(quiet, at, beam, thresholds.spike_speed_m_s))
+  })
+}
+
+proof fn even_speed_is_no_spike(
+  ping: Ping,
+  cells: List<[Reading; 4]>,
+  at: Int,
+  beam: Int,
+  jump: Jump,
+) {
+  require 0 <= at < cells.size and cells.size == ping.cells.size and 0 <= beam < 4
+  require every near in 0..cells.size {
+    if cells[near][beam] is :good(peer) {
+      identical(ping.cells[near].speed_m_s[beam], some(peer.speed_m_s))
+    }
+  }
+
+  claim if has_even_speed(ping, at, beam, jump) { not is_speed_spike(cells, at, beam, jump) }
 }
