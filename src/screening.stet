@@ -77,6 +77,48 @@ fn is_near_surface(
   is_over(instrument.height_m + far_edge + thresholds.surface_margin_m, depth_m, 0.0)
 }
 
+pub type Millimetres = Int where 0 <= it <= 11_000_000
+pub type CellNumber = Int where 0 <= it <= 11_000_000  // more 1 mm cells would reach out of any sea
+
+// With distances in whole millimetres, a cell is near the surface exactly when it ends beyond the
+// surface less the margin.
+pub proof fn near_surface_is_exact(
+  cell: CellNumber,
+  instrument: Instrument,
+  thresholds: Thresholds,
+  depth: Millimetres,
+  height: Millimetres,
+  first: Millimetres,
+  size: Millimetres,
+  margin: Millimetres,
+) {
+  require instrument.height_m == F64(height) / 1e3, instrument.first_cell_m == F64(first) / 1e3
+  require instrument.cell_size_m == F64(size) / 1e3,
+    thresholds.surface_margin_m == F64(margin) / 1e3
+
+  spec twice_reach = 2 * (height + first + margin) + (2 * cell + 1) * size
+  claim is_near_surface(cell, F64(depth) / 1e3, instrument, thresholds) == (twice_reach > 2 * depth)
+
+  length = (F64(cell) + 0.5) * instrument.cell_size_m
+  reach = instrument.height_m + (instrument.first_cell_m + length) + thresholds.surface_margin_m
+  prove (length - F64((2 * cell + 1) * size) / 2e3).abs() <= length * 1e-15
+  prove (reach - F64(twice_reach) / 2e3).abs() <= reach * 3e-15
+  close_reach_is_enough(reach, twice_reach, depth)
+}
+
+proof fn close_reach_is_enough(reach: F64, twice_reach: Int, depth: Millimetres) {
+  require 0.0 <= reach <= 1e12, 1 <= twice_reach <= 1_000_000_000_000_000
+  require (reach - F64(twice_reach) / 2e3).abs() <= reach * 3e-15
+
+  claim is_over(reach, F64(depth) / 1e3, 0.0) == (twice_reach > 2 * depth)
+
+  excess = reach - F64(depth) / 1e3 - 0.0
+  prove if twice_reach > 2 * depth { reach > F64(depth) / 1e3 + 4e-4 }
+  prove if twice_reach > 2 * depth { excess > reach.abs() * 1e-14 }
+  prove if twice_reach < 2 * depth { excess < 0.0 }
+  prove if twice_reach == 2 * depth and depth > 0 { excess <= reach.abs() * 1e-14 }
+}
+
 // Judges a reading by its own numbers.
 fn judge(speed: F64?, strength: F64?, min_echo: F64) -> Reading {
   (some(speed_m_s), some(echo)) = (speed, strength) else return :rejected(:missing)
