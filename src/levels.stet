@@ -42,10 +42,76 @@ pub spec fn Level.agrees_with_beams(self) -> Bool {
   }
 }
 
+// What screening found in one of a beam's cells.
+spec fn screened(cells: [[Reading; 4]], beam: Int, at: Int) -> Reading {
+  if 0 <= at < cells.size { cells[at][beam] } else { :rejected(:out_of_range) }
+}
+
+// What a beam may read at a position. It's rejected exactly as the cell there was. Otherwise it has
+// that cell's speed, moved toward the next nearest cell's if that was kept too.
+spec fn due_at(cells: [[Reading; 4]], beam: Int, position: F64) -> Reading {
+  at = (position + 0.5).floor().to_int() else return :rejected(:out_of_range)
+  offset = position - F64(at)
+  match (
+    screened(cells, beam, at),
+    screened(cells, beam, if offset < 0.0 { at - 1 } else { at + 1 }),
+  ) {
+    (:good(own), :good(next)) => :good(Sample {
+      ..own,
+      speed_m_s: own.speed_m_s + (next.speed_m_s - own.speed_m_s) * offset.abs(),
+    })
+    (own, _) => own
+  }
+}
+
+// Whether a level gives these readings' reasons, and any velocity is the fit to just the good ones.
+spec fn Level.is_made_from(self, readings: [Reading; 4], directions: [Vector; 4]) -> Bool {
+  (every beam in 0..4 {
+    match readings[beam] {
+      :good(_) => @beam_rejections[beam] is none
+      :rejected(reason) => @beam_rejections[beam] == reason
+    }
+  })
+    and (if @velocity() is some(given) {
+      speeds = speed_of(readings[0], directions[0])
+        + speed_of(readings[1], directions[1])
+        + speed_of(readings[2], directions[2])
+        + speed_of(readings[3], directions[3])
+      speeds.size >= 3 and given == velocity.fit(speeds)
+    })
+}
+
+spec fn speed_of(reading: Reading, direction: Vector) -> [BeamSpeed] {
+  if reading is :good(sample) { [BeamSpeed { direction, speed_m_s: sample.speed_m_s }] } else { [] }
+}
+
+// Whether a level is made from what screening found where each beam crosses its height.
+pub spec fn Level.follows_screening(
+  self,
+  cells: [[Reading; 4]],
+  depth_m: F64,
+  instrument: Instrument,
+  directions: [Vector; 4],
+) -> Bool {
+  due = by_beam(beam => {
+    match instrument.crossing(directions[beam], F64(@height_m)) {
+      _ if F64(@height_m) > depth_m => Reading.rejected(:above_surface)
+      none => Reading.rejected(:out_of_range)
+      some(position) => due_at(cells, beam, position)
+    }
+  })
+
+  @is_made_from(due, directions)
+}
+
 // Returns what a beam read at a position that's counted in cells, from the middle of the first.
 // The cell that holds the position decides whether there's a reading, so a gap is never filled in.
 // Its speed is interpolated toward the next nearest cell's, but only if that one is good too.
 fn read_beam(cells: [[Reading; 4]], beam: Int, position: F64) -> Reading {
+  proved require 0 <= beam < 4
+
+  claim identical(result, due_at(cells, beam, position))
+
   nearest = (position + 0.5).floor().to_int() else return :rejected(:out_of_range)
   cell = cells.get(nearest) else return :rejected(:out_of_range)
   :good(own) = cell[beam] else return cell[beam]
@@ -69,9 +135,7 @@ fn commonest(rejections: [Reason?]) -> Reason {
 // Combines what the four beams read at one height.
 fn combine(height_m: Height, readings: [Reading; 4], directions: [Vector; 4]) -> Level {
   claim result.height_m == height_m and result.agrees_with_beams()
-  claim every beam in 0..4 {
-    (result.beam_rejections[beam] is none) == (readings[beam] is :good(_))
-  }
+  claim result.is_made_from(readings, directions)
 
   var good = List<BeamSpeed>(), beam_rejections: [Reason?; 4] = [none; 4]
   for beam, reading in readings {
@@ -91,6 +155,37 @@ fn combine(height_m: Height, readings: [Reading; 4], directions: [Vector; 4]) ->
   Level { height_m, flow, beam_rejections }
 }
 
+// Returns where each beam pointed during a ping.
+pub fn aim(ping: Ping, instrument: Instrument) -> [Vector; 4] {
+  attitude = Attitude {
+    heading_deg: ping.heading_deg + instrument.heading_offset_deg,
+    pitch_deg: ping.pitch_deg,
+    roll_deg: ping.roll_deg,
+  }
+
+  by_beam(beam => instrument.beams[beam].direction(attitude))
+}
+
+fn measure_level(
+  height_m: Height,
+  cells: [[Reading; 4]],
+  depth_m: F64,
+  instrument: Instrument,
+  directions: [Vector; 4],
+) -> Level {
+  claim result.height_m == height_m and result.agrees_with_beams()
+  claim result.follows_screening(cells, depth_m, instrument, directions)
+
+  readings = by_beam(beam => {
+    if F64(height_m) > depth_m { return :rejected(:above_surface) }
+    position =
+      instrument.crossing(directions[beam], F64(height_m)) else return :rejected(:out_of_range)
+    read_beam(cells, beam, position)
+  })
+
+  combine(height_m, readings, directions)
+}
+
 // Returns a level for each of the heights.
 pub fn measure(
   ping: Ping,
@@ -100,24 +195,16 @@ pub fn measure(
 ) -> List<Level> {
   claim result.size == heights.size
   claim every at, level in result { level.height_m == heights[at] and level.agrees_with_beams() }
-
-  cells = screening.screen(ping, instrument, thresholds)
-  attitude = Attitude {
-    heading_deg: ping.heading_deg + instrument.heading_offset_deg,
-    pitch_deg: ping.pitch_deg,
-    roll_deg: ping.roll_deg,
+  claim every level in result {
+    level.follows_screening(
+      screening.screen(ping, instrument, thresholds),
+      ping.depth_m,
+      instrument,
+      aim(ping, instrument),
+    )
   }
 
-  directions = by_beam(beam => instrument.beams[beam].direction(attitude))
-
-  heights.map(height_m => {
-    readings = by_beam(beam => {
-      if F64(height_m) > ping.depth_m { return :rejected(:above_surface) }
-      position =
-        instrument.crossing(directions[beam], F64(height_m)) else return :rejected(:out_of_range)
-      read_beam(cells, beam, position)
-    })
-
-    combine(height_m, readings, directions)
-  })
+  cells = screening.screen(ping, instrument, thresholds)
+  directions = aim(ping, instrument)
+  heights.map(height_m => measure_level(height_m, cells, ping.depth_m, instrument, directions))
 }

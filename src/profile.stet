@@ -3,6 +3,7 @@ import json { Json }
 import ./levels { Level }
 import ./ping { Ping }
 import ./rotor { Average }
+import ./screening
 import ./setup { Setup }
 
 pub data Profile { time: Text, rotor: Average, heights: List<Level> }
@@ -17,6 +18,17 @@ pub fn straighten(ping: Ping, setup: Setup) -> Profile {
   }
 
   claim every level in result.heights { level.agrees_with_beams() }
+
+  // Each height's reasons and speeds are those that screening found where the beams cross it.
+  claim every level in result.heights {
+    level.follows_screening(
+      screening.screen(ping, setup.instrument, setup.screening),
+      ping.depth_m,
+      setup.instrument,
+      levels.aim(ping, setup.instrument),
+    )
+  }
+
   claim setup.rotor.is_fair_average(result.rotor, result.heights, setup.heights.step_m)
 
   measured = levels.measure(ping, setup.heights.list(), setup.instrument, setup.screening)
