@@ -38,3 +38,15 @@ pub fn straighten(ping: Ping, setup: Setup) -> Profile {
     heights: measured,
   }
 }
+
+// The speed of a weak echo, of a lone, loud fish or of a cell near the surface makes no difference
+// to any part of a profile.
+pub proof fn bad_speeds_are_ignored(a: Ping, b: Ping, setup: Setup) {
+  require screening.differ_only_in_bad_speeds(a, b, setup.instrument, setup.screening)
+
+  claim if straighten(a, setup) returns from_a and straighten(b, setup) returns from_b {
+    from_a == from_b
+  }
+
+  screening.screen_ignores_bad_speeds(a, b, setup.instrument, setup.screening)
+}

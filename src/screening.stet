@@ -3,6 +3,8 @@ import json { Json }
 import ./geometry { Distance, Instrument, by_beam }
 import ./ping { Cell, Ping }
 
+part proofs/screening
+
 // Why there's no value. Where several reasons apply equally, the first of them is given.
 pub type Reason =
   | above_surface
@@ -106,25 +108,16 @@ pub proof fn near_surface_is_exact(
   close_reach_is_enough(reach, twice_reach, depth)
 }
 
-proof fn close_reach_is_enough(reach: F64, twice_reach: Int, depth: Millimetres) {
-  require 0.0 <= reach <= 1e12, 1 <= twice_reach <= 1_000_000_000_000_000
-  require (reach - F64(twice_reach) / 2e3).abs() <= reach * 3e-15
-
-  claim is_over(reach, F64(depth) / 1e3, 0.0) == (twice_reach > 2 * depth)
-
-  excess = reach - F64(depth) / 1e3 - 0.0
-  prove if twice_reach > 2 * depth { reach > F64(depth) / 1e3 + 4e-4 }
-  prove if twice_reach > 2 * depth { excess > reach.abs() * 1e-14 }
-  prove if twice_reach < 2 * depth { excess < 0.0 }
-  prove if twice_reach == 2 * depth and depth > 0 { excess <= reach.abs() * 1e-14 }
-}
-
 // Judges a reading by its own numbers.
 fn judge(speed: F64?, strength: F64?, min_echo: F64) -> Reading {
   (some(speed_m_s), some(echo)) = (speed, strength) else return :rejected(:missing)
   if not (echo >= min_echo) { return :rejected(:weak_echo) }
   if not (speed_m_s.abs() <= max_speed_m_s) { return :rejected(:impossible_speed) }
   :good(Sample { speed_m_s, echo })
+}
+
+fn judge_cell(cell: Cell, min_echo: F64) -> [Reading; 4] {
+  by_beam(beam => judge(cell.speed_m_s[beam], cell.echo[beam], min_echo))
 }
 
 // Whether a value differs from at least two of its peers, and from more than half of those that are
@@ -310,8 +303,7 @@ fn screen_cell(
     return [:rejected(:near_surface); 4]
   }
 
-  cell = ping.cells[at]
-  judged = by_beam(beam => judge(cell.speed_m_s[beam], cell.echo[beam], thresholds.min_echo))
+  judged = judge_cell(ping.cells[at], thresholds.min_echo)
   reject_spikes(judged, beam => is_echo_spike(judged, ping, at, beam, instrument, thresholds))
 }
 
@@ -371,19 +363,53 @@ pub fn screen(ping: Ping, instrument: Instrument, thresholds: Thresholds) -> Lis
   })
 }
 
-proof fn even_speed_is_no_spike(
-  ping: Ping,
-  cells: List<[Reading; 4]>,
+// Whether two pings differ only in the speeds of readings that have the same fault in both, or are
+// lone, loud fish.
+pub spec fn differ_only_in_bad_speeds(
+  a: Ping,
+  b: Ping,
+  instrument: Instrument,
+  thresholds: Thresholds,
+) -> Bool {
+  identical(b, Ping { ..a, cells: b.cells })
+    and a.cells.size == b.cells.size
+    and (every at in 0..a.cells.size { identical(a.cells[at].echo, b.cells[at].echo) })
+    and (every at in 0..a.cells.size {
+      every beam in 0..4 { is_same_or_bad(a, b, at, beam, instrument, thresholds) }
+    })
+}
+
+spec fn is_same_or_bad(
+  a: Ping,
+  b: Ping,
   at: Int,
   beam: Int,
-  jump: Jump,
-) {
-  require 0 <= at < cells.size and cells.size == ping.cells.size and 0 <= beam < 4
-  require every near in 0..cells.size {
-    if cells[near][beam] is :good(peer) {
-      identical(ping.cells[near].speed_m_s[beam], some(peer.speed_m_s))
-    }
-  }
+  instrument: Instrument,
+  thresholds: Thresholds,
+) -> Bool {
+  near_surface = is_near_surface(at, a.depth_m, instrument, thresholds)
+  fault = own_fault(a.cells[at], beam, thresholds.min_echo, near_surface)
+  identical(a.cells[at].speed_m_s[beam], b.cells[at].speed_m_s[beam])
+    or (fault == own_fault(b.cells[at], beam, thresholds.min_echo, near_surface)
+      and (fault is not none or has_lone_loud_echo(a, at, beam, thresholds.spike_echo)))
+}
 
-  claim if has_even_speed(ping, at, beam, jump) { not is_speed_spike(cells, at, beam, jump) }
+pub proof fn screen_ignores_bad_speeds(
+  a: Ping,
+  b: Ping,
+  instrument: Instrument,
+  thresholds: Thresholds,
+) {
+  require differ_only_in_bad_speeds(a, b, instrument, thresholds)
+
+  claim identical(screen(a, instrument, thresholds), screen(b, instrument, thresholds))
+
+  prove every at in 0..a.cells.size {
+    identical(
+      screen_cell(a, at, instrument, thresholds),
+      screen_cell(b, at, instrument, thresholds),
+    )
+  } by {
+    cell_ignores_bad_speeds(a, b, at, instrument, thresholds)
+  }
 }

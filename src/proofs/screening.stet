@@ -1,0 +1,102 @@
+// Lemmas that only screening's own proofs use.
+part of screening
+
+// The rounding in a cell's reach is under the allowance for it, and both are far under half a
+// millimetre.
+proof fn close_reach_is_enough(reach: F64, twice_reach: Int, depth: Millimetres) {
+  require 0.0 <= reach <= 1e12, 1 <= twice_reach <= 1_000_000_000_000_000
+  require (reach - F64(twice_reach) / 2e3).abs() <= reach * 3e-15
+
+  claim is_over(reach, F64(depth) / 1e3, 0.0) == (twice_reach > 2 * depth)
+
+  excess = reach - F64(depth) / 1e3 - 0.0
+  prove if twice_reach > 2 * depth { reach > F64(depth) / 1e3 + 4e-4 }
+  prove if twice_reach > 2 * depth { excess > reach.abs() * 1e-14 }
+  prove if twice_reach < 2 * depth { excess < 0.0 }
+  prove if twice_reach == 2 * depth and depth > 0 { excess <= reach.abs() * 1e-14 }
+}
+
+proof fn even_speed_is_no_spike(
+  ping: Ping,
+  cells: List<[Reading; 4]>,
+  at: Int,
+  beam: Int,
+  jump: Jump,
+) {
+  require 0 <= at < cells.size and cells.size == ping.cells.size and 0 <= beam < 4
+  require every near in 0..cells.size {
+    if cells[near][beam] is :good(peer) {
+      identical(ping.cells[near].speed_m_s[beam], some(peer.speed_m_s))
+    }
+  }
+
+  claim if has_even_speed(ping, at, beam, jump) { not is_speed_spike(cells, at, beam, jump) }
+}
+
+proof fn echo_spikes_ignore_speeds(
+  a: Ping,
+  b: Ping,
+  in_a: [Reading; 4],
+  in_b: [Reading; 4],
+  at: Size,
+  beam: Int,
+  instrument: Instrument,
+  thresholds: Thresholds,
+) {
+  require at < a.cells.size,
+    0 <= beam < 4,
+    a.cells.size == b.cells.size,
+    identical(a.depth_m, b.depth_m)
+  require every near in 0..a.cells.size { identical(a.cells[near].echo, b.cells[near].echo) }
+  require every other in 0..4 {
+    identical(in_a[other].sample()?.echo, in_b[other].sample()?.echo)
+  }
+
+  require every other in 0..4 {
+    if in_a[other] is :good(peer) { identical(a.cells[at].echo[other], some(peer.echo)) }
+  }
+
+  claim is_echo_spike(in_a, a, at, beam, instrument, thresholds)
+      == is_echo_spike(in_b, b, at, beam, instrument, thresholds) by {
+    cases beam
+  }
+}
+
+proof fn cell_ignores_bad_speeds(
+  a: Ping,
+  b: Ping,
+  at: Size,
+  instrument: Instrument,
+  thresholds: Thresholds,
+) {
+  require differ_only_in_bad_speeds(a, b, instrument, thresholds), at < a.cells.size
+
+  claim identical(
+    screen_cell(a, at, instrument, thresholds),
+    screen_cell(b, at, instrument, thresholds),
+  )
+
+  if not is_near_surface(at, a.depth_m, instrument, thresholds) {
+    in_a = judge_cell(a.cells[at], thresholds.min_echo)
+    in_b = judge_cell(b.cells[at], thresholds.min_echo)
+    prove every beam in 0..4 { is_same_or_bad(a, b, at, beam, instrument, thresholds) }
+    prove every beam in 0..4 {
+      identical(in_a[beam].sample()?.echo, in_b[beam].sample()?.echo)
+    } by {
+      cases beam
+    }
+
+    prove every beam in 0..4 {
+      identical(in_a[beam], in_b[beam]) or is_echo_spike(in_a, a, at, beam, instrument, thresholds)
+    } by {
+      cases beam
+    }
+
+    prove every beam in 0..4 {
+      is_echo_spike(in_a, a, at, beam, instrument, thresholds)
+        == is_echo_spike(in_b, b, at, beam, instrument, thresholds)
+    } by {
+      echo_spikes_ignore_speeds(a, b, in_a, in_b, at, beam, instrument, thresholds)
+    }
+  }
+}
