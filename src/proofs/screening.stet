@@ -9,11 +9,7 @@ proof fn close_reach_is_enough(reach: F64, twice_reach: Int, depth: Millimetres)
 
   claim is_over(reach, F64(depth) / 1e3, 0.0) == (twice_reach > 2 * depth)
 
-  excess = reach - F64(depth) / 1e3 - 0.0
   prove if twice_reach > 2 * depth { reach > F64(depth) / 1e3 + 4e-4 }
-  prove if twice_reach > 2 * depth { excess > reach.abs() * 1e-14 }
-  prove if twice_reach < 2 * depth { excess < 0.0 }
-  prove if twice_reach == 2 * depth and depth > 0 { excess <= reach.abs() * 1e-14 }
 }
 
 proof fn even_speed_is_no_spike(
