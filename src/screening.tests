@@ -1,3 +1,4 @@
+import random
 import ./fixtures { instrument, steady_ping }
 
 const usual = fixtures.thresholds
@@ -231,3 +232,78 @@ test "the allowance for rounding suits echoes in any units" {
 }
 
 expect is_over(F64.max_value(), -F64.max_value(), 30.0)
+
+// README.md's rules in whole numbers, which share no code with screening. Speeds are in tenths of a
+// metre a second, and the thresholds are the usual ones.
+data ModelReading { at: Int, beam: Int, speed: Int?, echo: Int?, verdict: Reason? = none }
+
+fn ModelReading.is_beside(self, other: ModelReading) -> Bool {
+  @at == other.at and @beam != other.beam
+}
+
+fn ModelReading.is_along(self, other: ModelReading) -> Bool {
+  @beam == other.beam and 1 <= (@at - other.at).abs() <= 2
+}
+
+fn ModelReading.fault(self, clear_cells: Int) -> Reason? {
+  if @at >= clear_cells { return :near_surface }
+  (some(speed), some(echo)) = (@speed, @echo) else return :missing
+  if echo < 50 { :weak_echo } else if speed.abs() > 200 { :impossible_speed } else { none }
+}
+
+fn ModelReading.is_loud(self, all: [ModelReading]) -> Bool {
+  own = @echo else return false
+  around = all.filter(peer => {
+    (@is_beside(peer) or @is_along(peer))
+      and peer.echo is not none
+      and peer.verdict != :near_surface
+  })
+
+  quieter = around.filter(peer => peer.echo is some(echo) and own - echo > 30)
+  if quieter.count(peer => @is_beside(peer) and peer.verdict is none) >= 2 { return true }
+  as_loud = around.count(peer => @is_beside(peer) and not quieter.has(peer))
+  as_loud < 2 and quieter.size > max(around.size / 2, 1)
+}
+
+fn ModelReading.swims(self, all: [ModelReading]) -> Bool {
+  own = @speed else return false
+  water =
+    all.filter(peer => @is_along(peer) and peer.verdict is none).filter_map(peer => peer.speed)
+  [1, -1].any(sign => water.count(speed => (own - speed) * sign > 10) > max(water.size / 2, 1))
+}
+
+fn model_rejections(take all: List<ModelReading>, clear_cells: Int) -> List<(Int, Int, Reason)> {
+  for edit reading in all { reading.verdict = reading.fault(clear_cells) }
+  for by_echo in [true, false] {
+    before = copy all
+    for edit reading in all {
+      is_fish = if by_echo { reading.is_loud(before) } else { reading.swims(before) }
+      if is_fish and reading.verdict is none { reading.verdict = :spike }
+    }
+  }
+
+  all.filter_map(reading => reading.verdict.map(reason => (reading.at, reading.beam, reason)))
+}
+
+// Many pairs of these are exactly a threshold apart, or just over.
+const model_speeds: List<Int?> = [none, -328, 1, 2, 12, 12, 12, 12, 22, 23, 200, 201]
+const model_echoes: List<Int?> = [none, 20, 49, 50, 50, 55, 80, 80, 81, 120]
+
+test "screening agrees with a plain model of its rules" (seed: u32) {
+  var rng = random.new(seed)
+  for size in 0..9 {
+    clear_cells = max(size - rng.below(3), 0)
+    var ping = steady_ping(size, depth_m: F64(clear_cells) + 1.5), all = List<ModelReading>()
+    for at, edit cell in ping.cells {
+      for beam in 0..4 {
+        speed = model_speeds[rng.below(model_speeds.size)]
+        echo = model_echoes[rng.below(model_echoes.size)]
+        cell.speed_m_s[beam] = speed.map(tenths => F64.from_decimal(tenths, -1))
+        cell.echo[beam] = echo.map(counts => F64(counts))
+        all.push(ModelReading { at, beam, speed, echo })
+      }
+    }
+
+    expect rejections(ping) == model_rejections(all, clear_cells)
+  }
+}
