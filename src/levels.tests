@@ -96,3 +96,22 @@ test "a height that's exactly at the surface isn't above it, whatever its digits
     expect flow_at(heights.Metres.units(depth_mm + 1), ping) == rejected(:above_surface)
   }
 }
+
+// The claims only cover calls that return, and a speed that was out of range would panic.
+test "the fastest readings give a velocity on any head that a setup may have" (
+  beams: geometry.Head,
+  heading_deg: geometry.Bearing,
+) {
+  directions = aim(Ping { ..steady_ping(0), heading_deg }, Instrument { ..instrument, beams })
+  for signs in 0..16 {
+    for lost in -1..4 {
+      readings = by_beam(beam => {
+        if beam == lost { return :rejected(:missing) }
+        good(if ((signs >> beam) & 1) == 0 { 20.0 } else { -20.0 })
+      })
+
+      found = combine(1, readings, directions).velocity() else panic("there's no velocity")
+      expect found.horizontal_speed() <= 10_000
+    }
+  }
+}

@@ -110,3 +110,20 @@ test "a reader that goes away ends the tool with 141" with scenarios {
     expect process.wait_for_exit(1m) == 141
   })
 }
+
+test "each reason is written by the name that README.md gives it" with scenarios {
+  (good, bad, reason) = each(
+    (`"depth_m":5`, `"depth_m":1.9`, "above_surface"),
+    (`"depth_m":5`, `"depth_m":2`, "near_surface"),
+    (`"roll_deg":0`, `"roll_deg":180`, "out_of_range"),
+    ("[0.5,1,", "[null,1,", "missing"),
+    ("[90,90,90,90]", "[49,60,60,60]", "weak_echo"),
+    ("[0.5,1,", "[-32.768,1,", "impossible_speed"),
+    ("[90,90,90,90]", "[150,45,45,45]", "spike"),
+  )
+  with_tool(() => {
+    written = run_command("-s setup", input: ping_line.replace(good, bad)).stdout
+    expect written.cut_text(`"beam_rejections":[`).1 is some(rest)
+      and rest.starts_with("\"{reason}\",")
+  })
+}

@@ -79,3 +79,42 @@ test "a rotor of any size averages one height to itself" (any_rotor: Rotor, step
   level = Level { height_m: top, flow: eastward(2), beam_rejections: [none; 4] }
   expect any_rotor.average([level], step_m) is :averaged(mean) and mean.east_m_s == 2
 }
+
+// The claims take each band's area from the code, so these check the areas themselves.
+type Centimetres = Int where 1 <= it <= 3000
+
+test "any rotor's bands make up its disc, and each matches a count of thin strips" (
+  diameter: Centimetres,
+  clearance: Centimetres,
+  step: Centimetres,
+) {
+  diameter_m = heights.Metres.units(diameter * 10)
+  step_m = heights.Metres.units(step * 10)
+  disc = Rotor { hub_height_m: heights.Metres.units(clearance * 10 + diameter * 5), diameter_m }
+  var total = 0
+  for at in 0..=(clearance + diameter) / step + 1 {
+    // The band's ends within the disc, in radii above the hub.
+    low = (F64(2 * (at * step - clearance) - step) / F64(diameter) - 1.0).clamp(-1.0, 1.0)
+    high = (F64(2 * (at * step - clearance) + step) / F64(diameter) - 1.0).clamp(-1.0, 1.0)
+    expect disc.overlaps(step_m * at, step_m) == (low < high)
+    if low == high { continue }
+
+    width = (high - low) / 100.0
+    var strips = 0.0
+    for strip in 0..100 {
+      strips += 2.0 * (1.0 - (low + (F64(strip) + 0.5) * width).powi(2)).sqrt() * width / pi
+    }
+
+    area = disc.area_at(step_m * at, step_m)
+    expect (F64(area) / 1e9).is_near(strips, strips / 1000.0)
+    total += area
+  }
+
+  // Each band's area is rounded by at most a half.
+  expect (total - whole_disc).abs() * 2 <= diameter / step + 2
+}
+
+test "a rejected height isn't a zero, even among flows on both sides of zero" {
+  found = mean([lost, lost, eastward(-1), eastward(3), lost, lost])
+  expect (found.east_m_s, found.speed_m_s, found.coverage) == (1, 2, 0.608)
+}

@@ -38,3 +38,12 @@ test "any three beams, or all four, recover the flow at any attitude" (
   if lost is some(beam) { _ = beams.remove(beam % 4) }
   expect fit(beams) == flow
 }
+
+test "the horizontal speed is the nearest millimetre a second to the true one" (flow: Velocity) {
+  // Over 10,000 m/s, which is out of Speed's range, takes parts that no head can give.
+  east_m_s = flow.east_m_s.div(2, :floor)
+  north_m_s = flow.north_m_s.div(2, :floor)
+  speed = Velocity { ..flow, east_m_s, north_m_s }.horizontal_speed().units
+  square = east_m_s.units.pow(2) + north_m_s.units.pow(2)
+  expect max(2 * speed - 1, 0).pow(2) <= 4 * square < (2 * speed + 1).pow(2) and speed >= 0
+}
