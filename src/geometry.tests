@@ -50,3 +50,15 @@ test "two beams that point the same way don't suffice" {
   azimuths[(original + each(1..4)) % 4] = azimuths[original]
   expect not any_three_suffice(head(20.0, azimuths))
 }
+
+test "a beam only crosses heights that it rises to" {
+  // The first cell is centered on the transducers, so half of it is behind them.
+  beams = head(20.0, [0.0, 90.0, 180.0, 270.0])
+  instrument = Instrument { height_m: 1.0, beams, first_cell_m: 0.0, cell_size_m: 2.0 }
+  rising = vec3(cos_30, 0.0, 0.5)
+  expect instrument.crossing(rising, 4.0) == 3.0
+  expect instrument.crossing(rising, 1.0) == 0.0
+  expect instrument.crossing(rising, 0.9) is none
+  expect instrument.crossing(vec3(1.0, 0.0, 0.0), 1.1) is none
+  expect instrument.crossing(vec3(cos_30, 0.0, -0.5), 1.1) is none
+}
