@@ -29,6 +29,19 @@ expect_exit 1 "$PROGRAM" --setup "$example/setup.json" < cut
 diff "$example/profiles.jsonl" out
 expect_text err 'skipped line 2'
 
+onto_full_disk() {
+  timeout 20 "$PROGRAM" --setup "$example/setup.json" > /dev/full
+}
+
+# Lost output is reported whether or not a line was skipped, and without waiting for a feed to end.
+{ echo damaged; cat "$example/pings.jsonl"; } > damaged
+for pings in "$example/pings.jsonl" damaged cut; do
+  expect_exit 101 onto_full_disk < "$pings"
+  expect_text err "couldn't write"
+done
+
+yes "$(cat "$example/pings.jsonl")" | expect_exit 101 onto_full_disk
+
 expect_exit 2 "$PROGRAM" --setup missing
 expect_text err 'no such file or folder'
 
