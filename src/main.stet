@@ -16,6 +16,8 @@ data Options {
 
 Options is cli.Cli { setup as "-s --setup SETUP", pings as "PINGS" }
 
+data OutputLost { cause: io.Error }
+
 // Prints each line's profile, and returns whether every line was a ping. One damaged line shouldn't
 // cost the rest of a deployment, so it's reported and skipped.
 fn filter(take input: io.Reader, chosen: Setup) -> Bool {
@@ -29,7 +31,8 @@ fn filter(take input: io.Reader, chosen: Setup) -> Bool {
       return
     }
 
-    Console.print(json.encode(profile.straighten(parsed, chosen)))
+    output = json.encode(profile.straighten(parsed, chosen)) + "\n"
+    io.write_stdout(output) catch cause { fail OutputLost { cause } }
   })
 
   all_read
@@ -42,7 +45,11 @@ fn main() -> u8 {
   }
 
   all_read = filter(io.reader_or_stdin(options.pings?.path()), chosen) catch e {
-    return io.report(2, "straighten: {e}")
+    return match e {
+      io.Error(unread) => io.report(2, "straighten: {unread}")
+      OutputLost(lost) if lost.cause.reason is :closed => 141  // quietly, as after `| head`
+      OutputLost(lost) => io.report(101, "straighten: couldn't write a profile: {lost.cause}")
+    }
   }
 
   if all_read { 0 } else { 1 }
