@@ -189,3 +189,11 @@ test "a fish changes no value, wherever the echoes fade" (
     }
   }
 }
+
+test "a fast fish just under the surface stays out of the rotor's average" {
+  // Cell 17 is the last that's clear of the surface.
+  var ping = listen(Pose { heading: 0, pitch: 0, roll: 0 }, 20, uniform)
+  for at in 16..=17 { ping.cells[at].speed_m_s[1] = 3.0 }
+  :averaged(mean) = straighten(ping, site).rotor else panic("there's no average")
+  expect (mean.east_m_s, mean.north_m_s, mean.up_m_s) == (-3, 4, 0.1)
+}

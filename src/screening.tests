@@ -103,6 +103,13 @@ test "of two readings that disagree, neither is called the spike" {
   expect rejections(ping) == []
 }
 
+test "a jump in speed in the first cell is a spike, though the second is weak" {
+  var ping = steady_ping(9)
+  ping.cells[0].speed_m_s[1] = 6.0
+  ping.cells[1].echo[1] = 40.0
+  expect rejections(ping) == [(0, 1, :spike), (1, 1, :weak_echo)]
+}
+
 // The ways in which a beam can fail to give a reading, or not.
 type Fault = sound | faded | no_speed | coded_speed | no_echo
 
