@@ -363,6 +363,37 @@ pub fn screen(ping: Ping, instrument: Instrument, thresholds: Thresholds) -> Lis
   })
 }
 
+// A fish of one or two readings that's much faster, or much slower, than the rest of its beam is
+// never kept. It takes two kept readings of water to show that, but they may be anywhere in the
+// beam.
+pub proof fn fast_fish_is_rejected(
+  ping: Ping,
+  instrument: Instrument,
+  thresholds: Thresholds,
+  beam: Int,
+  fish: (Size, Size),
+  water: (Size, Size),
+  is_faster: Bool,
+) {
+  require 0 <= beam < 4, fish.0 < ping.cells.size, water.0 < water.1 < ping.cells.size
+  require water.0 != fish.0, water.0 != fish.1, water.1 != fish.0, water.1 != fish.1
+  require every at, cell in ping.cells {
+    near_surface = is_near_surface(at, ping.depth_m, instrument, thresholds)
+    (own, other) = (ping.cells[fish.0].speed_m_s[beam], cell.speed_m_s[beam])
+    (high, low) = if is_faster { (own, other) } else { (other, own) }
+    at == fish.0
+      or at == fish.1
+      or own_fault(cell, beam, thresholds.min_echo, near_surface) is not none
+      or is_far_above(high, low, thresholds.spike_speed_m_s)
+  }
+
+  claim if screen(ping, instrument, thresholds) returns cells
+      and cells[water.0][beam] is :good(_)
+      and cells[water.1][beam] is :good(_) {
+    cells[fish.0][beam] is :rejected(_)
+  }
+}
+
 // Whether two pings differ only in the speeds of readings that have the same fault in both, or are
 // lone, loud fish.
 pub spec fn differ_only_in_bad_speeds(

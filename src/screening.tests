@@ -151,6 +151,31 @@ test "a fish is a spike even if it's the only reading in the ping that's usable"
   expect spikes(ping) == [fish]
 }
 
+test "a fast fish of one or two cells is a spike, wherever it is and whatever gaps its beam has" {
+  (length, speed_m_s) = (each(1, 2), each(2.1, -0.1))
+  fault = each(Fault.faded, :no_speed, :coded_speed, :no_echo)
+  for first in 0..=8 - length {
+    for gaps in 0..256 {
+      // The last two cells are near the surface.
+      var ping = steady_ping(10, depth_m: 9.5), water = 0
+      for at in 0..8 {
+        if first <= at < first + length {
+          ping.cells[at].speed_m_s[1] = speed_m_s
+        } else if ((gaps >> at) & 1) == 1 {
+          spoil(edit ping, at, 1, fault)
+        } else {
+          water += 1
+        }
+      }
+
+      // With less water than this, nothing shows which readings are the fish.
+      if water < 2 { continue }
+      found = spikes(ping)
+      for at in first..first + length { expect found.has((at, 1)) }
+    }
+  }
+}
+
 test "in faded water, a fish may straddle two beams and three cells" {
   var ping = steady_ping(7)
   for edit cell in ping.cells { cell.echo = [45.0; 4] }
