@@ -120,11 +120,13 @@ fn judge_cell(cell: Cell, min_echo: F64) -> [Reading; 4] {
   by_beam(beam => judge(cell.speed_m_s[beam], cell.echo[beam], min_echo))
 }
 
-// Whether a value differs from at least two of its peers, and from more than half of those that are
-// there. That leaves alone both sides of a shear layer, and the neighbors of a spike.
+// A value stands out if it differs from at least two of its peers, and from more than half of them.
+// That leaves alone both sides of a shear layer, and the neighbors of a spike.
+fn is_most(differing: Int, peers: Int) -> Bool { differing >= 2 and differing * 2 > peers }
+
 fn stands_out(peers: [F64?], differs: fn(F64) -> Bool) -> Bool {
   differing = peers.count(peer => peer is some(value) and differs(value))
-  differing >= 2 and differing * 2 > peers.count(peer => peer is not none)
+  is_most(differing, peers.count(peer => peer is not none))
 }
 
 fn other_beams(beam: Int, value: fn(Int) -> F64?) -> [F64?; 3] {
@@ -202,12 +204,110 @@ fn is_echo_spike(
     or stands_out(around, echo => is_over(own.echo, echo, jump))
 }
 
-// A fish swims, so it's faster or slower than the water within two cells of it along the beam.
-fn is_speed_spike(cells: [[Reading; 4]], at: Int, beam: Int, jump: Jump) -> Bool {
+fn good_speed(cells: [[Reading; 4]], at: Int, beam: Int) -> F64? {
+  (try cells.get(at))[beam].sample()?.speed_m_s
+}
+
+// Whether a reading stands out from its beam's good ones within two cells. Beside a gap or an end
+// of the beam those may be too few to tell, so it's also compared with the nearest four.
+fn stands_out_in_beam(
+  cells: [[Reading; 4]],
+  at: Size,
+  beam: Int,
+  differs: fn(F64) -> Bool,
+) -> Bool {
+  proved require at < cells.size and 0 <= beam < 4
+
+  claim if result {
+    any near in 0..cells.size { has_speed(cells, near, beam, differs) }
+  }
+
+  claim if is_among_alike(cells, at, beam, differs) { not result }
+  claim every mate: Int, first: Int, second: Int {
+    if first < second
+        and first != at
+        and second != at
+        and has_speed(cells, first, beam, differs)
+        and has_speed(cells, second, beam, differs)
+        and all_others_differ(cells, at, mate, beam, differs) {
+      result
+    }
+  }
+
+  var peers = 0, differing = 0
+  for reach in 1..cells.size {
+    invariant 0 <= differing <= peers < 4
+    invariant if differing > 0 {
+      any near in 0..cells.size { has_speed(cells, near, beam, differs) }
+    }
+
+    invariant if is_among_alike(cells, at, beam, differs) {
+      differing == 0 and peers == 2 * (reach - 1)
+    }
+
+    invariant every mate: Int {
+      if all_others_differ(cells, at, mate, beam, differs) {
+        peers - differing <= if (mate - at).abs() < reach { 1 } else { 0 }
+      }
+    }
+
+    invariant every first in 0..cells.size {
+      if 0 < (first - at).abs() < reach and has_speed(cells, first, beam, differs) {
+        differing >= 1 and every second in first + 1..cells.size {
+          if 0 < (second - at).abs() < reach and has_speed(cells, second, beam, differs) {
+            differing >= 2
+          }
+        }
+      }
+    }
+
+    for near in [at - reach, at + reach] {
+      speed = good_speed(cells, near, beam) else continue
+      peers += 1
+      if differs(speed) { differing += 1 }
+    }
+
+    if peers >= 4 or (reach == 2 and is_most(differing, peers)) { break }
+  }
+
+  is_most(differing, peers)
+}
+
+// A fish swims, so it's faster or slower than the water around it along the beam.
+fn is_speed_spike(cells: [[Reading; 4]], at: Size, beam: Int, jump: Jump) -> Bool {
   :good(own) = cells[at][beam] else return false
-  along = nearby_cells(at, near => (try cells.get(near))[beam].sample()?.speed_m_s)
-  stands_out(along, speed => is_over(own.speed_m_s, speed, jump))
-    or stands_out(along, speed => is_over(speed, own.speed_m_s, jump))
+  stands_out_in_beam(cells, at, beam, speed => is_over(own.speed_m_s, speed, jump))
+    or stands_out_in_beam(cells, at, beam, speed => is_over(speed, own.speed_m_s, jump))
+}
+
+// Whether a beam has a good reading in a cell, and something is true of its speed.
+spec fn has_speed(cells: [[Reading; 4]], at: Int, beam: Int, holds: fn(F64) -> Bool) -> Bool {
+  0 <= at < cells.size and cells[at][beam] is :good(sample) and holds(sample.speed_m_s)
+}
+
+// The four nearby readings are all good, and none of them differs.
+spec fn is_among_alike(
+  cells: [[Reading; 4]],
+  at: Int,
+  beam: Int,
+  differs: fn(F64) -> Bool,
+) -> Bool {
+  [at - 2, at - 1, at + 1, at + 2].all(
+    near => has_speed(cells, near, beam, speed => not differs(speed))
+  )
+}
+
+// Each of a beam's good readings differs, apart from those in two cells.
+spec fn all_others_differ(
+  cells: [[Reading; 4]],
+  at: Int,
+  mate: Int,
+  beam: Int,
+  differs: fn(F64) -> Bool,
+) -> Bool {
+  every near, cell in cells {
+    if near != at and near != mate and cell[beam] is :good(sample) { differs(sample.speed_m_s) }
+  }
 }
 
 // The first thing that's wrong with a reading, apart from how it compares with others.
@@ -246,13 +346,24 @@ spec fn has_even_echo(ping: Ping, at: Int, beam: Int, jump: Jump) -> Bool {
     )
 }
 
-// No nearby speed in this beam is much different.
-spec fn has_even_speed(ping: Ping, at: Int, beam: Int, jump: Jump) -> Bool {
+// No speed in this beam is much different, apart from those of faulty readings. If the four nearby
+// readings were all kept, only they matter.
+spec fn has_even_speed(
+  ping: Ping,
+  screened: [[Reading; 4]],
+  at: Int,
+  beam: Int,
+  jump: Jump,
+) -> Bool {
   own = ping.cells[at].speed_m_s[beam]
-  all_nearby(ping, at, near => {
-    not is_far_above(own, near.speed_m_s[beam], jump)
-      and not is_far_above(near.speed_m_s[beam], own, jump)
-  })
+  is_surrounded =
+    [at - 2, at - 1, at + 1, at + 2].all(near => has_speed(screened, near, beam, _ => true))
+  every near, cell in ping.cells {
+    (is_surrounded and (near - at).abs() > 2)
+      or (screened[near][beam] is :rejected(reason) and reason != :spike)
+      or not (is_far_above(own, cell.speed_m_s[beam], jump)
+        or is_far_above(cell.speed_m_s[beam], own, jump))
+  }
 }
 
 // This echo is much louder than two other beams', and than each nearby one in its own beam. It
@@ -307,6 +418,10 @@ fn screen_cell(
   reject_spikes(judged, beam => is_echo_spike(judged, ping, at, beam, instrument, thresholds))
 }
 
+fn screen_cells(ping: Ping, instrument: Instrument, thresholds: Thresholds) -> List<[Reading; 4]> {
+  List.filled_by(ping.cells.size, at => screen_cell(ping, at, instrument, thresholds))
+}
+
 fn reject_spikes(cell: [Reading; 4], is_spike: fn(Int) -> Bool) -> [Reading; 4] {
   by_beam(beam => if is_spike(beam) { :rejected(:spike) } else { cell[beam] })
 }
@@ -331,7 +446,7 @@ pub fn screen(ping: Ping, instrument: Instrument, thresholds: Thresholds) -> Lis
   claim every at in 0..ping.cells.size {
     every beam in 0..4 {
       if has_even_echo(ping, at, beam, thresholds.spike_echo)
-          and has_even_speed(ping, at, beam, thresholds.spike_speed_m_s) {
+          and has_even_speed(ping, result, at, beam, thresholds.spike_speed_m_s) {
         result[at][beam] is not :rejected(:spike)
       }
     }
@@ -347,10 +462,10 @@ pub fn screen(ping: Ping, instrument: Instrument, thresholds: Thresholds) -> Lis
   }
 
   // Speeds are compared last, so that those of bad readings can't outvote a good one.
-  quiet = List.filled_by(ping.cells.size, at => screen_cell(ping, at, instrument, thresholds))
+  quiet = screen_cells(ping, instrument, thresholds)
   prove every at in 0..quiet.size {
     every beam in 0..4 {
-      if has_even_speed(ping, at, beam, thresholds.spike_speed_m_s) {
+      if has_even_speed(ping, quiet, at, beam, thresholds.spike_speed_m_s) {
         not is_speed_spike(quiet, at, beam, thresholds.spike_speed_m_s)
       }
     }
@@ -358,9 +473,25 @@ pub fn screen(ping: Ping, instrument: Instrument, thresholds: Thresholds) -> Lis
     even_speed_is_no_spike(ping, quiet, at, beam, thresholds.spike_speed_m_s)
   }
 
-  List.filled_by(quiet.size, at => {
+  screened = List.filled_by(quiet.size, at => {
     reject_spikes(quiet[at], beam => is_speed_spike(quiet, at, beam, thresholds.spike_speed_m_s))
   })
+
+  prove every at in 0..quiet.size {
+    every beam in 0..4 {
+      identical(screened[at][beam], quiet[at][beam]) or screened[at][beam] is :rejected(:spike)
+    }
+  }
+
+  prove every at in 0..quiet.size {
+    every beam in 0..4 {
+      if has_even_speed(ping, screened, at, beam, thresholds.spike_speed_m_s) {
+        has_even_speed(ping, quiet, at, beam, thresholds.spike_speed_m_s)
+      }
+    }
+  }
+
+  screened
 }
 
 // A fish of one or two readings that's much faster, or much slower, than the rest of its beam is
@@ -391,6 +522,40 @@ pub proof fn fast_fish_is_rejected(
       and cells[water.0][beam] is :good(_)
       and cells[water.1][beam] is :good(_) {
     cells[fish.0][beam] is :rejected(_)
+  }
+
+  jump = thresholds.spike_speed_m_s
+  quiet = screen_cells(ping, instrument, thresholds)
+  prove every at, cell in ping.cells {
+    near_surface = is_near_surface(at, ping.depth_m, instrument, thresholds)
+    is_judged(
+      quiet[at][beam],
+      cell.speed_m_s[beam],
+      own_fault(cell, beam, thresholds.min_echo, near_surface),
+    )
+  }
+
+  if quiet[fish.0][beam] is :good(own)
+      and quiet[water.0][beam] is :good(_)
+      and quiet[water.1][beam] is :good(_) {
+    prove identical(ping.cells[fish.0].speed_m_s[beam], some(own.speed_m_s))
+    prove every at, cell in quiet {
+      if at != fish.0 and at != fish.1 and cell[beam] is :good(peer) {
+        if is_faster {
+          is_over(own.speed_m_s, peer.speed_m_s, jump)
+        } else {
+          is_over(peer.speed_m_s, own.speed_m_s, jump)
+        }
+      }
+    } by {
+      prove if cell[beam] is :good(peer) {
+        identical(ping.cells[at].speed_m_s[beam], some(peer.speed_m_s))
+      }
+
+      cases is_faster
+    }
+
+    odd_speed_is_a_spike(quiet, beam, fish, water, is_faster, jump)
   }
 }
 

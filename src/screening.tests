@@ -176,6 +176,13 @@ test "a fast fish of one or two cells is a spike, wherever it is and whatever ga
   }
 }
 
+test "a steep shear isn't a spike at the ends of a beam, or beside a gap" {
+  var ping = steady_ping(20)
+  for at, edit cell in ping.cells { cell.speed_m_s[1] = F64(at) * 0.5 }
+  for at in 5..each(5..=15) { spoil(edit ping, at, 1, :faded) }
+  expect spikes(ping) == []
+}
+
 test "in faded water, a fish may straddle two beams and three cells" {
   var ping = steady_ping(7)
   for edit cell in ping.cells { cell.echo = [45.0; 4] }
@@ -299,9 +306,13 @@ fn ModelReading.is_loud(self, all: [ModelReading]) -> Bool {
 
 fn ModelReading.swims(self, all: [ModelReading]) -> Bool {
   own = @speed else return false
-  water =
-    all.filter(peer => @is_along(peer) and peer.verdict is none).filter_map(peer => peer.speed)
-  [1, -1].any(sign => water.count(speed => (own - speed) * sign > 10) > max(water.size / 2, 1))
+  good = all.filter(peer => peer.beam == @beam and peer.at != @at and peer.verdict is none)
+  to_fourth =
+    good.map(peer => (peer.at - @at).abs()).sorted().first_items(4).last() else return false
+  [2, to_fourth].any(reach => {
+    water = good.filter(peer => (peer.at - @at).abs() <= reach).filter_map(peer => peer.speed)
+    [1, -1].any(sign => water.count(speed => (own - speed) * sign > 10) > max(water.size / 2, 1))
+  })
 }
 
 fn model_rejections(take all: List<ModelReading>, clear_cells: Int) -> List<(Int, Int, Reason)> {

@@ -15,18 +15,66 @@ proof fn close_reach_is_enough(reach: F64, twice_reach: Int, depth: Millimetres)
 proof fn even_speed_is_no_spike(
   ping: Ping,
   cells: List<[Reading; 4]>,
-  at: Int,
+  at: Size,
   beam: Int,
   jump: Jump,
 ) {
-  require 0 <= at < cells.size and cells.size == ping.cells.size and 0 <= beam < 4
+  require at < cells.size and cells.size == ping.cells.size and 0 <= beam < 4
   require every near in 0..cells.size {
     if cells[near][beam] is :good(peer) {
       identical(ping.cells[near].speed_m_s[beam], some(peer.speed_m_s))
     }
   }
 
-  claim if has_even_speed(ping, at, beam, jump) { not is_speed_spike(cells, at, beam, jump) }
+  claim if has_even_speed(ping, cells, at, beam, jump) { not is_speed_spike(cells, at, beam, jump) }
+}
+
+proof fn odd_speed_is_a_spike(
+  cells: List<[Reading; 4]>,
+  beam: Int,
+  fish: (Size, Size),
+  water: (Size, Size),
+  is_faster: Bool,
+  jump: Jump,
+) {
+  require 0 <= beam < 4, fish.0 < cells.size, water.0 < water.1 < cells.size
+  require water.0 != fish.0, water.0 != fish.1, water.1 != fish.0, water.1 != fish.1
+  require cells[water.0][beam] is :good(_), cells[water.1][beam] is :good(_)
+  require cells[fish.0][beam] is :good(own) and every at, cell in cells {
+    if at != fish.0 and at != fish.1 and cell[beam] is :good(peer) {
+      if is_faster {
+        is_over(own.speed_m_s, peer.speed_m_s, jump)
+      } else {
+        is_over(peer.speed_m_s, own.speed_m_s, jump)
+      }
+    }
+  }
+
+  claim is_speed_spike(cells, fish.0, beam, jump)
+
+  if cells[fish.0][beam] is :good(own) {
+    if is_faster {
+      prove all_others_differ(
+        cells,
+        fish.0,
+        fish.1,
+        beam,
+        speed => is_over(own.speed_m_s, speed, jump),
+      )
+      prove has_speed(cells, water.0, beam, speed => is_over(own.speed_m_s, speed, jump))
+      prove has_speed(cells, water.1, beam, speed => is_over(own.speed_m_s, speed, jump))
+    } else {
+      prove all_others_differ(
+        cells,
+        fish.0,
+        fish.1,
+        beam,
+        speed => is_over(speed, own.speed_m_s, jump),
+      )
+      prove has_speed(cells, water.0, beam, speed => is_over(speed, own.speed_m_s, jump))
+      prove has_speed(cells, water.1, beam, speed => is_over(speed, own.speed_m_s, jump))
+    }
+  }
 }
 
 proof fn echo_spikes_ignore_speeds(
