@@ -34,6 +34,17 @@ test "every mix of good and weak beams" {
   }
 }
 
+test "a loud fish in two beams gives no velocity when a third beam is dead" {
+  var ping = steady_ping(9)
+  for edit cell in ping.cells { cell.echo[3] = none }
+  for at in 3..=5 {
+    ping.cells[at].echo = [160.0, 160.0, 100.0, none]
+    ping.cells[at].speed_m_s = [3.5, 4.0, -0.5, none]
+  }
+
+  expect flow_at(5, ping) == rejected(:spike)
+}
+
 test "a height that the beams don't measure has its reason" {
   expect flow_at(0, steady_ping(9)) == rejected(:out_of_range)
   expect flow_at(1, steady_ping(9)) == rejected(:out_of_range)
