@@ -190,6 +190,31 @@ test "in faded water, a fish may straddle two beams and three cells" {
   expect spikes(ping) == [(2, 0), (2, 1), (3, 0), (3, 1), (4, 0), (4, 1)]
 }
 
+test "a loud fish of up to four cells and two beams is a spike, wherever it is" {
+  (beam, width, length) = (each(0..4), each(1, 2), each(1..=4))
+
+  // The other beams may have any fault, so long as one has an echo. The last two cells are near the
+  // surface.
+  var sea = steady_ping(10, depth_m: 9.5)
+  for at in 8..10 { sea.cells[at].echo = [210.0; 4] }
+  for turn in width..4 {
+    fault = each(Fault.all.filter(kind => turn < 3 or kind != :no_echo))
+    for at in 0..8 { spoil(edit sea, at, (beam + turn) % 4, fault) }
+  }
+
+  for first in 0..=8 - length {
+    var ping = copy sea, expected = spikes(sea)
+    for at in first..first + length {
+      for turn in 0..width {
+        ping.cells[at].echo[(beam + turn) % 4] = 131.0
+        expected.push_unique((at, (beam + turn) % 4))
+      }
+    }
+
+    expect spikes(ping) == expected.sorted()
+  }
+}
+
 test "two fouled beams don't turn the other two into fish" {
   var ping = steady_ping(7)
   for edit cell in ping.cells { cell.echo = [10.0, 10.0, 100.0, 100.0] }
