@@ -133,8 +133,41 @@ fn other_beams(beam: Int, value: fn(Int) -> F64?) -> [F64?; 3] {
   [value((beam + 1) % 4), value((beam + 2) % 4), value((beam + 3) % 4)]
 }
 
-fn nearby_cells(at: Int, value: fn(Int) -> F64?) -> [F64?; 4] {
-  [value(at - 2), value(at - 1), value(at + 1), value(at + 2)]
+fn by_offset(value: fn(Int) -> F64?) -> [F64?; 9] {
+  [value(-4), value(-3), value(-2), value(-1), value(0), value(1), value(2), value(3), value(4)]
+}
+
+// Returns a beam's echoes from four cells before one to four after it.
+fn echoes_along(
+  ping: Ping,
+  at: Int,
+  beam: Int,
+  instrument: Instrument,
+  thresholds: Thresholds,
+) -> [F64?; 9] {
+  proved require 0 <= at < ping.cells.size and 0 <= beam < 4
+
+  by_offset(offset => {
+    // The surface's echo says nothing of how loud the water is.
+    if is_near_surface(at + offset, ping.depth_m, instrument, thresholds) { return none }
+    (try ping.cells.get(at + offset)).echo[beam]
+  })
+}
+
+// Whether the middle of nine echoes along a beam is in a run of up to four, with a much quieter
+// echo just past one end, and another or none just past the other. A longer run looks like a good
+// beam beside blocked ones.
+fn is_in_short_run(echoes: [F64?; 9], jump: Jump) -> Bool {
+  own = echoes[4] else return false
+  for before in 0..4 {
+    for after in 5..=before + 5 {
+      past_ends = [echoes[before], echoes[after]]
+      quieter = past_ends.count(peer => peer is some(echo) and is_over(own, echo, jump))
+      if quieter > 0 and quieter == past_ends.count(peer => peer is not none) { return true }
+    }
+  }
+
+  false
 }
 
 // A fish is in one or two beams, so it's louder than the others at the same distance. A rejected
@@ -167,11 +200,8 @@ fn is_echo_spike(
   if as_loud >= 2 { return false }
 
   good_across = other_beams(beam, other => cell[other].sample()?.echo)
-  along = nearby_cells(at, near => {
-    // The surface's echo says nothing of how loud the water is.
-    if is_near_surface(near, ping.depth_m, instrument, thresholds) { return none }
-    (try ping.cells.get(near)).echo[beam]
-  })
+  own_beam = echoes_along(ping, at, beam, instrument, thresholds)
+  along = [own_beam[2], own_beam[3], own_beam[5], own_beam[6]]  // within two cells
 
   prove if has_even_echo(ping, at, beam, jump) {
     along.all(peer => not is_far_above(own.echo, peer, jump))
@@ -202,6 +232,8 @@ fn is_echo_spike(
   around = [across[0], across[1], across[2], along[0], along[1], along[2], along[3]]
   stands_out(good_across, echo => is_over(own.echo, echo, jump))
     or stands_out(around, echo => is_over(own.echo, echo, jump))
+    or (across.any(peer => peer is some(echo) and is_over(own.echo, echo, jump))
+      and is_in_short_run(own_beam, jump))
 }
 
 fn good_speed(cells: [[Reading; 4]], at: Int, beam: Int) -> F64? {

@@ -326,7 +326,19 @@ fn ModelReading.is_loud(self, all: [ModelReading]) -> Bool {
   quieter = around.filter(peer => peer.echo is some(echo) and own - echo > 30)
   if quieter.count(peer => @is_beside(peer) and peer.verdict is none) >= 2 { return true }
   as_loud = around.count(peer => @is_beside(peer) and not quieter.has(peer))
-  as_loud < 2 and quieter.size > max(around.size / 2, 1)
+  as_loud < 2
+    and (quieter.size > max(around.size / 2, 1)
+      or (quieter.any(peer => @is_beside(peer)) and @is_brief(all)))
+}
+
+fn ModelReading.is_brief(self, all: [ModelReading]) -> Bool {
+  own = @echo else return false
+  heard = all.filter(peer => peer.beam == @beam and peer.verdict != :near_surface)
+  quiet = heard.filter(peer => peer.echo is some(echo) and own - echo > 30).map(peer => peer.at)
+  loud = heard.filter(peer => peer.echo is some(echo) and own - echo <= 30).map(peer => peer.at)
+  quiet.any(end => [1, 2, 3, 4].any(past => {
+    (end - @at).abs() + past <= 5 and not loud.has(@at + past * (@at - end).sign())
+  }))
 }
 
 fn ModelReading.swims(self, all: [ModelReading]) -> Bool {

@@ -104,6 +104,11 @@ proof fn echo_spikes_ignore_speeds(
       == is_echo_spike(in_b, b, at, beam, instrument, thresholds) by {
     cases beam
   }
+
+  prove identical(
+    echoes_along(a, at, beam, instrument, thresholds),
+    echoes_along(b, at, beam, instrument, thresholds),
+  )
 }
 
 proof fn cell_ignores_bad_speeds(
