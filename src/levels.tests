@@ -126,3 +126,10 @@ test "the fastest readings give a velocity on any head that a setup may have" (
     }
   }
 }
+
+test "an instrument on its side has no velocity at its own height" {
+  beams = by_beam(beam => geometry.Beam { ..instrument.beams[beam], slant_deg: 20.0 })
+  unblanked = Instrument { ..instrument, beams, first_cell_m: 0.5 }
+  ping = Ping { ..steady_ping(9), roll_deg: 90.0 }
+  expect measure(ping, [0.5], unblanked, thresholds)[0].flow == rejected(:out_of_range)
+}
