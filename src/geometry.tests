@@ -62,3 +62,18 @@ test "a beam only crosses heights that it rises to" {
   expect instrument.crossing(vec3(1.0, 0.0, 0.0), 1.1) is none
   expect instrument.crossing(vec3(cos_30, 0.0, -0.5), 1.1) is none
 }
+
+test "a beam that's tipped level crosses no height, and one just short of that does" {
+  (azimuth_deg, pitch, roll) =
+    each((0.0, -1.0, 0.0), (90.0, 0.0, 1.0), (180.0, 1.0, 0.0), (270.0, 0.0, -1.0))
+  beams = head(20.0, [0.0, 90.0, 180.0, 270.0])
+  instrument = Instrument { height_m: 1.0, beams, first_cell_m: 0.0, cell_size_m: 2.0 }
+  for tenths in 0..900 {
+    beam = Beam { slant_deg: F64(tenths) / 10.0, azimuth_deg }
+    for rise_deg in [0.0, 0.000_001] {
+      tilt_deg = F64(900 - tenths) / 10.0 - rise_deg
+      attitude = Attitude { ..level, pitch_deg: pitch * tilt_deg, roll_deg: roll * tilt_deg }
+      expect (instrument.crossing(beam.direction(attitude), 1.0) is none) == (rise_deg == 0.0)
+    }
+  }
+}
