@@ -59,10 +59,13 @@ pub fn Beam.direction(self, attitude: Attitude) -> Vector {
   vec3(east, north, up)
 }
 
+// Rounding leaves a level beam with a z of around 1e-16, which is far below this.
+const min_rise = 1e-12
+
 // Returns where a beam crosses a height above the seabed, counted in cells from the middle of the
 // first. A beam that doesn't rise measures only the seabed, so it crosses none.
 pub fn Instrument.crossing(self, direction: Vector, height_m: F64) -> F64? {
-  if direction.z <= 0.0 or height_m < @height_m { return none }
+  if direction.z < min_rise or height_m < @height_m { return none }
   along_beam = (height_m - @height_m) / direction.z
   (along_beam - @first_cell_m) / @cell_size_m
 }
