@@ -571,21 +571,6 @@ pub proof fn fast_fish_is_rejected(
       and quiet[water.0][beam] is :good(_)
       and quiet[water.1][beam] is :good(_) {
     prove identical(ping.cells[fish.0].speed_m_s[beam], some(own.speed_m_s))
-    prove every at, cell in quiet {
-      if at != fish.0 and at != fish.1 and cell[beam] is :good(peer) {
-        if is_faster {
-          is_over(own.speed_m_s, peer.speed_m_s, jump)
-        } else {
-          is_over(peer.speed_m_s, own.speed_m_s, jump)
-        }
-      }
-    } by {
-      prove if cell[beam] is :good(peer) {
-        identical(ping.cells[at].speed_m_s[beam], some(peer.speed_m_s))
-      }
-
-      cases is_faster
-    }
 
     odd_speed_is_a_spike(quiet, beam, fish, water, is_faster, jump)
   }
