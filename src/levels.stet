@@ -4,7 +4,7 @@ import json { Json }
 import ./geometry { Attitude, Instrument, Vector, by_beam }
 import ./heights { Height }
 import ./ping { Ping }
-import ./screening { Reading, Reason, Sample, Thresholds }
+import ./screening { Jump, Reading, Reason, Sample, Thresholds }
 import ./velocity { BeamSpeed, Velocity }
 
 pub data Rejection { reason: Reason }
@@ -64,21 +64,45 @@ spec fn due_at(cells: [[Reading; 4]], beam: Int, position: F64) -> Reading {
   }
 }
 
-// Whether a level gives these readings' reasons, and any velocity is the fit to just the good ones.
-spec fn Level.is_made_from(self, readings: [Reading; 4], directions: [Vector; 4]) -> Bool {
+// The height and each of its beams are rejected for one reason.
+pub spec fn Level.is_all_rejected(self, reason: Reason) -> Bool {
+  @flow == :rejected(Rejection { reason })
+    and every beam in 0..4 { @beam_rejections[beam] == reason }
+}
+
+// There are four speeds, and one is too far from what the flow that's fitted to them has along its
+// beam.
+spec fn has_misfit(speeds: [BeamSpeed], max_misfit_m_s: Jump?) -> Bool {
+  speeds.size == 4 and max_misfit_m_s is some(limit) and any beam in speeds {
+    fitted_m_s = beam.direction.dot(velocity.fit_unrounded(speeds))
+    not screening.is_within_limit((beam.speed_m_s - fitted_m_s).abs(), limit)
+  }
+}
+
+// Four good readings that disagree are all rejected. Otherwise a level gives these readings'
+// reasons, and any velocity is the fit to just the good ones.
+spec fn Level.is_made_from(
+  self,
+  readings: [Reading; 4],
+  directions: [Vector; 4],
+  max_misfit_m_s: Jump?,
+) -> Bool {
+  speeds = good_speeds(readings, directions)
+  if has_misfit(speeds, max_misfit_m_s) { return @is_all_rejected(:beams_disagree) }
+
   (every beam in 0..4 {
     match readings[beam] {
       :good(_) => @beam_rejections[beam] is none
       :rejected(reason) => @beam_rejections[beam] == reason
     }
-  })
-    and (if @velocity() is some(given) {
-      speeds = speed_of(readings[0], directions[0])
-        + speed_of(readings[1], directions[1])
-        + speed_of(readings[2], directions[2])
-        + speed_of(readings[3], directions[3])
-      speeds.size >= 3 and given == velocity.fit(speeds)
-    })
+  }) and (if @velocity() is some(given) { speeds.size >= 3 and given == velocity.fit(speeds) })
+}
+
+spec fn good_speeds(readings: [Reading; 4], directions: [Vector; 4]) -> [BeamSpeed] {
+  speed_of(readings[0], directions[0])
+    + speed_of(readings[1], directions[1])
+    + speed_of(readings[2], directions[2])
+    + speed_of(readings[3], directions[3])
 }
 
 spec fn speed_of(reading: Reading, direction: Vector) -> [BeamSpeed] {
@@ -92,6 +116,7 @@ pub spec fn Level.follows_screening(
   depth_m: F64,
   instrument: Instrument,
   directions: [Vector; 4],
+  max_misfit_m_s: Jump?,
 ) -> Bool {
   due = by_beam(beam => {
     match instrument.crossing(directions[beam], F64(@height_m)) {
@@ -101,7 +126,7 @@ pub spec fn Level.follows_screening(
     }
   })
 
-  @is_made_from(due, directions)
+  @is_made_from(due, directions, max_misfit_m_s)
 }
 
 // Returns what a beam read at a position that's counted in cells, from the middle of the first.
@@ -132,10 +157,29 @@ fn commonest(rejections: [Reason?]) -> Reason {
     else panic("there are reasons")
 }
 
+fn reject_all_beams(height_m: Height, reason: Reason) -> Level {
+  Level { height_m, flow: :rejected(Rejection { reason }), beam_rejections: [reason; 4] }
+}
+
+fn beams_agree(beams: [BeamSpeed], max_misfit_m_s: Jump?) -> Bool {
+  proved require beams.size == 4
+
+  claim result == not has_misfit(beams, max_misfit_m_s)
+
+  limit = max_misfit_m_s else return true
+  flow = velocity.fit_unrounded(beams)
+  beams.all(beam => screening.is_within_limit(beam.misfit(flow), limit))
+}
+
 // Combines what the four beams read at one height.
-fn combine(height_m: Height, readings: [Reading; 4], directions: [Vector; 4]) -> Level {
+fn combine(
+  height_m: Height,
+  readings: [Reading; 4],
+  directions: [Vector; 4],
+  max_misfit_m_s: Jump?,
+) -> Level {
   claim result.height_m == height_m and result.agrees_with_beams()
-  claim result.is_made_from(readings, directions)
+  claim result.is_made_from(readings, directions, max_misfit_m_s)
 
   var good = List<BeamSpeed>(), beam_rejections: [Reason?; 4] = [none; 4]
   for beam, reading in readings {
@@ -144,6 +188,14 @@ fn combine(height_m: Height, readings: [Reading; 4], directions: [Vector; 4]) ->
         good.push(BeamSpeed { direction: directions[beam], speed_m_s: sample.speed_m_s })
       :rejected(reason) => beam_rejections[beam] = reason
     }
+  }
+
+  prove identical(good[..], good_speeds(readings, directions))
+  prove good.size == beam_rejections.count(rejection => rejection is none)
+
+  // Any three beams fit some flow exactly, so nothing shows which of the four is wrong.
+  if good.size == 4 and not beams_agree(good, max_misfit_m_s) {
+    return reject_all_beams(height_m, :beams_disagree)
   }
 
   flow: Flow = match good.size {
@@ -172,9 +224,10 @@ fn measure_level(
   depth_m: F64,
   instrument: Instrument,
   directions: [Vector; 4],
+  max_misfit_m_s: Jump?,
 ) -> Level {
   claim result.height_m == height_m and result.agrees_with_beams()
-  claim result.follows_screening(cells, depth_m, instrument, directions)
+  claim result.follows_screening(cells, depth_m, instrument, directions, max_misfit_m_s)
 
   readings = by_beam(beam => {
     if F64(height_m) > depth_m { return :rejected(:above_surface) }
@@ -183,7 +236,7 @@ fn measure_level(
     read_beam(cells, beam, position)
   })
 
-  combine(height_m, readings, directions)
+  combine(height_m, readings, directions, max_misfit_m_s)
 }
 
 // Returns a level for each of the heights.
@@ -201,10 +254,13 @@ pub fn measure(
       ping.depth_m,
       instrument,
       aim(ping, instrument),
+      thresholds.max_misfit_m_s,
     )
   }
 
   cells = screening.screen(ping, instrument, thresholds)
   directions = aim(ping, instrument)
-  heights.map(height_m => measure_level(height_m, cells, ping.depth_m, instrument, directions))
+  heights.map(height_m => {
+    measure_level(height_m, cells, ping.depth_m, instrument, directions, thresholds.max_misfit_m_s)
+  })
 }

@@ -1,3 +1,4 @@
+import vectors { vec3 }
 import ./fixtures { instrument, steady_ping, thresholds }
 
 const steady = Velocity { east_m_s: 2, north_m_s: 1, up_m_s: 0 }
@@ -121,7 +122,7 @@ test "the fastest readings give a velocity on any head that a setup may have" (
         good(if ((signs >> beam) & 1) == 0 { 20.0 } else { -20.0 })
       })
 
-      found = combine(1, readings, directions).velocity() else panic("there's no velocity")
+      found = combine(1, readings, directions, none).velocity() else panic("there's no velocity")
       expect found.horizontal_speed() <= 10_000
     }
   }
@@ -132,4 +133,41 @@ test "an instrument on its side has no velocity at its own height" {
   unblanked = Instrument { ..instrument, beams, first_cell_m: 0.5 }
   ping = Ping { ..steady_ping(9), roll_deg: 90.0 }
   expect measure(ping, [0.5], unblanked, thresholds)[0].flow == rejected(:out_of_range)
+}
+
+fn checked_flow_at(height_m: Height, ping: Ping, max_misfit_m_s: Jump) -> Flow {
+  measure(ping, [height_m], instrument, Thresholds { ..thresholds, max_misfit_m_s })[0].flow
+}
+
+// On this head, each misfit is a quarter of one beam's error.
+test "four beams disagree from a millionth over the limit, whichever is wrong and either way" {
+  (beam, sign) = (each(0..4), each(1.0, -1.0))
+  (error_m_s, is_kept) = each((0.0, true), (0.8, true), (0.800_003_9, true), (0.800_004_1, false))
+  var ping = steady_ping(9)
+  for edit cell in ping.cells {
+    cell.speed_m_s[beam] = cell.speed_m_s[beam].map(speed => speed + sign * error_m_s)
+  }
+
+  expect checked_flow_at(5, ping, 0.2)
+    == if is_kept { flow_at(5, ping) } else { rejected(:beams_disagree) }
+}
+
+test "a misfit goes by the interpolated speed" {
+  // This cell's middle is 5.263 m up, and the next ones' are 0.866 m from it.
+  var ping = steady_ping(9)
+  ping.cells[4].speed_m_s[1] = 0.0
+  expect checked_flow_at(each(5.1, 5.43), ping, 0.2) == rejected(:beams_disagree)
+  expect checked_flow_at(each(5.08, 5.45), ping, 0.2) is :four_beams(_)
+}
+
+test "rounding never makes beams disagree, on any head at any attitude" (
+  beams: geometry.Head,
+  ping: Ping,
+  parts: [i16; 3],
+) {
+  flow = vec3(F64(parts[0]), F64(parts[1]), F64(parts[2])) / 3001.0
+  directions = aim(ping, Instrument { ..instrument, beams })
+  readings = by_beam(beam => good(directions[beam].dot(flow)))
+  expect combine(1, readings, directions, 1e-300).flow is :four_beams(_)
+  expect combine(1, readings, directions, F64.max_value()).flow is :four_beams(_)
 }

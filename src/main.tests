@@ -75,6 +75,7 @@ test "a wrong setup is refused before any ping is read" with scenarios {
       `"instrument.beams": three of them lie in or near one plane`,
     ),
     (`"cell_size_m":1`, `"cell_size_m":0`, `"instrument.cell_size_m": must be from 0.001 to 11000`),
+    (`"min_echo"`, `"max_misfit_m_s":0,"min_echo"`, `"screening.max_misfit_m_s": must be above 0`),
     (`"step_m":1`, `"step_m":0`, `"heights.step_m": must be from 0.001 to 11000`),
     (
       `"step_m":1`,
@@ -126,4 +127,122 @@ test "each reason is written by the name that README.md gives it" with scenarios
     expect written.cut_text(`"beam_rejections":[`).1 is some(rest)
       and rest.starts_with("\"{reason}\",")
   })
+}
+
+// The tests of a faulty instrument share a site with heights of 2, 4 and 6 m, all in the rotor.
+const site_text = `{"instrument":{"height_m":0,"first_cell_m":2,"cell_size_m":2,"beams":[`
+  + `{"slant_deg":30,"azimuth_deg":0},{"slant_deg":30,"azimuth_deg":90},`
+  + `{"slant_deg":30,"azimuth_deg":180},{"slant_deg":30,"azimuth_deg":270}]},`
+  + `"screening":{"min_echo":50,"spike_echo":30},`
+  + `"heights":{"lowest_m":2,"highest_m":6,"step_m":2},`
+  + `"rotor":{"hub_height_m":4,"diameter_m":4}}`
+
+fn site_with(limits: Str) -> Text { site_text.replace(`"min_echo"`, limits + `,"min_echo"`) }
+
+// By default, the flow is 2 m/s to the north.
+fn cell_text(speeds: Str = "1,0,-1,0", echoes: Str = "100,100,100,100") -> Text {
+  `{"speed_m_s":[` + speeds + `],"echo":[` + echoes + "]}"
+}
+
+const sound_cell = cell_text()
+const stuck_cell = cell_text("0,0,-1,0")
+
+fn four(item: Str) -> List<Text> { List.filled(4, "{item}") }
+
+fn ping_text(
+  cells: [Text],
+  pitch_deg: F64 = 0.0,
+  roll_deg: F64 = 0.0,
+  depth_m: F64 = 30.0,
+) -> Text {
+  `{"time":"noon","heading_deg":0,`
+    + "\"pitch_deg\":{pitch_deg},\"roll_deg\":{roll_deg},\"depth_m\":{depth_m},"
+    + "\"cells\":[{cells.join(",")}]}\n"
+}
+
+const northward = `"east_m_s":0.000,"north_m_s":2.000,"up_m_s":0.000`
+const halved = `"east_m_s":0.000,"north_m_s":1.000,"up_m_s":-0.289`
+
+fn level_text(status: Str, details: Str, beams: Str) -> Text {
+  "\"flow\":\{\"status\":\"{status}\",{details}},\"beam_rejections\":[{beams}]"
+}
+
+fn four_beams(flow: Str = northward) -> Text {
+  level_text("four_beams", flow, "null,null,null,null")
+}
+
+fn three_beams(beams: Str) -> Text { level_text("three_beams", northward, beams) }
+
+fn all_rejected(reason: Str) -> Text {
+  level_text("rejected", "\"reason\":\"{reason}\"", four("\"{reason}\"").join(","))
+}
+
+const no_data = `"no_data"`
+
+fn averaged(
+  flow: Str = northward,
+  speed: Str = "2.000",
+  coverage: Str = "1.000",
+  used: Int = 3,
+  marked: Int = 0,
+) -> Text {
+  "\"averaged\",{flow},\"speed_m_s\":{speed},\"coverage\":{coverage},"
+    + "\"heights_used\":{used},\"three_beam_heights\":{marked}"
+}
+
+fn profile_text(rotor: Str, low: Str, middle: Str, high: Str) -> Text {
+  "\{\"time\":\"noon\",\"rotor\":\{\"status\":{rotor}},\"heights\":[\{\"height_m\":2.000,{low}},"
+    + "\{\"height_m\":4.000,{middle}},\{\"height_m\":6.000,{high}}]}\n"
+}
+
+fn even_profile(rotor: Str, level: Str) -> Text { profile_text(rotor, level, level, level) }
+fn rejected_profile(reason: Str) -> Text { even_profile(no_data, all_rejected(reason)) }
+
+const sound_profile = even_profile(averaged(), four_beams())
+const stuck_profile = even_profile(averaged(halved, "1.000"), four_beams(halved))
+
+// Runs the tool once on all the pings, and expects the profile that's beside each.
+fn expect_profiles(site: Str, cases: [(Text, Text)]) {
+  with_tool(() => {
+    write_file("setup", site)
+    expect run_command("--setup setup", input: cases.map(case => case.0).join(""))
+      == CommandResult { stdout: cases.map(case => case.1).join("") }
+  })
+}
+
+test "a stuck beam costs the heights where it disagrees, and doesn't lower the average"
+    with scenarios {
+  expect_profiles(site_with(`"max_misfit_m_s":0.2`), [
+    (ping_text(four(sound_cell)), sound_profile),
+    (ping_text(four(stuck_cell)), rejected_profile("beams_disagree")),
+    (
+      ping_text([stuck_cell, sound_cell, sound_cell, sound_cell]),
+      profile_text(
+        averaged(coverage: "0.804", used: 2),
+        all_rejected("beams_disagree"),
+        four_beams(),
+        four_beams(),
+      ),
+    ),
+  ])
+}
+
+test "a misfit at the limit is kept" with scenarios {
+  expect_profiles(site_with(`"max_misfit_m_s":0.25`), [
+    (ping_text(four(stuck_cell)), stuck_profile),
+    (ping_text(four(cell_text("-0.004,0,-1,0"))), rejected_profile("beams_disagree")),
+  ])
+}
+
+test "three good beams aren't checked for a misfit" with scenarios {
+  expect_profiles(site_with(`"max_misfit_m_s":0.001`), [
+    (
+      ping_text(four(cell_text("null,0,-1,0"))),
+      even_profile(averaged(marked: 3), three_beams(`"missing",null,null,null`)),
+    ),
+    (
+      ping_text(four(cell_text("0,0,-1,0", "40,100,100,100"))),
+      even_profile(averaged(marked: 3), three_beams(`"weak_echo",null,null,null`)),
+    ),
+  ])
 }

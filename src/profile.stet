@@ -19,13 +19,15 @@ pub fn straighten(ping: Ping, setup: Setup) -> Profile {
 
   claim every level in result.heights { level.agrees_with_beams() }
 
-  // Each height's reasons and speeds are those that screening found where the beams cross it.
+  // Each height's reasons and speeds are those that screening found where the beams cross it,
+  // unless four good beams disagree.
   claim every level in result.heights {
     level.follows_screening(
       screening.screen(ping, setup.instrument, setup.screening),
       ping.depth_m,
       setup.instrument,
       levels.aim(ping, setup.instrument),
+      setup.screening.max_misfit_m_s,
     )
   }
 

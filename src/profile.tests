@@ -197,3 +197,46 @@ test "a fast fish just under the surface stays out of the rotor's average" {
   :averaged(mean) = straighten(ping, site).rotor else panic("there's no average")
   expect (mean.east_m_s, mean.north_m_s, mean.up_m_s) == (-3, 4, 0.1)
 }
+
+// Finds the largest misfit without a fit. These weights make the four directions cancel, so any
+// flow's speeds cancel too, and least squares shares what's left over in proportion to them.
+fn worst_misfit(pose: Pose, speeds: [F64; 4]) -> F64 {
+  weights = geometry.by_beam(beam => {
+    aims = geometry.by_beam(next => pose.aim(site.instrument.beams[(beam + next) % 4]))
+    aims[1].cross(aims[2]).dot(aims[3]) * if beam % 2 == 0 { 1.0 } else { -1.0 }
+  })
+
+  var left_over = 0.0, squares = 0.0, largest = 0.0
+  for beam, weight in weights {
+    left_over += weight * speeds[beam]
+    squares += weight * weight
+    largest = max(largest, weight.abs())
+  }
+
+  left_over.abs() * largest / squares
+}
+
+test "a stuck beam on an uneven, leaning head is judged by the largest of the misfits" (
+  pose: Pose,
+  stuck: BeamNumber,
+) {
+  var speeds = geometry.by_beam(beam => uniform(0.0).dot(pose.aim(site.instrument.beams[beam])))
+  speeds[stuck] = 5.0
+  var ping = listen(pose, 50, uniform), strict = site
+  for edit cell in ping.cells { cell.speed_m_s[stuck] = speeds[stuck] }
+
+  strict.screening.max_misfit_m_s = worst_misfit(pose, speeds)
+  unchecked = straighten(ping, site)
+  expect straighten(ping, strict) == unchecked
+
+  strict.screening.max_misfit_m_s = worst_misfit(pose, speeds) - 2e-6
+  checked = straighten(ping, strict)
+  expect checked.rotor == :no_data
+  for at, level in checked.heights {
+    if unchecked.heights[at].flow is :four_beams(_) {
+      expect level.beam_rejections.all(reason => reason == :beams_disagree)
+    } else {
+      expect level == unchecked.heights[at]
+    }
+  }
+}

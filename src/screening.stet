@@ -14,6 +14,7 @@ pub type Reason =
   | weak_echo
   | impossible_speed
   | spike
+  | beams_disagree
 
 pub Reason is Json
 
@@ -32,6 +33,7 @@ pub data Thresholds {
   spike_echo: Jump,
   spike_speed_m_s: Jump = 1.0,
   surface_margin_m: Distance = 0.0,  // how far wave troughs reach below the ping's depth
+  max_misfit_m_s: Jump? = none,
 }
 
 pub Thresholds is Json
@@ -65,6 +67,15 @@ pub proof fn is_over_is_exact(value: Millionths, base: Millionths, limit: Millio
 
   prove if value - base == limit and value.abs() < base.abs() { excess <= size * 1e-14 }
   prove if value == 0 and base == 0 and limit == 0 { excess <= size * 1e-14 }
+}
+
+// Whether a value is under one of the setup's limits, at it, or over by less than a millionth.
+pub fn is_within_limit(value: F64, limit: F64) -> Bool {
+  claim if 0.0 <= value <= 11_000.0 and 0.0 <= limit <= 11_000.0 {
+    if result { value - limit < 1e-6 } else { value - limit > 0.999e-6 }
+  }
+
+  is_over(limit, value, -1e-6)
 }
 
 // Some of a beam's sound leaks straight up, and its echo from the surface drowns every cell that

@@ -27,7 +27,7 @@ pub fn Velocity.horizontal_speed(self) -> Speed {
 
 // Returns the flow that fits three beams exactly, or four by least squares. The beams must not lie
 // in one plane.
-pub fn fit(beams: [BeamSpeed]) -> Velocity {
+pub fn fit_unrounded(beams: [BeamSpeed]) -> Vector {
   proved require beams.size >= 3
 
   // These are the normal equations: the rows of a symmetric matrix, and the right-hand side.
@@ -42,9 +42,23 @@ pub fn fit(beams: [BeamSpeed]) -> Velocity {
 
   // Cramer's rule solves them.
   determinant = east.dot(north.cross(up))
+  vec3(
+    measured.dot(north.cross(up)) / determinant,
+    measured.dot(up.cross(east)) / determinant,
+    measured.dot(east.cross(north)) / determinant,
+  )
+}
+
+pub fn fit(beams: [BeamSpeed]) -> Velocity {
+  proved require beams.size >= 3
+
+  flow = fit_unrounded(beams)
   Velocity {
-    east_m_s: round_speed(measured.dot(north.cross(up)) / determinant),
-    north_m_s: round_speed(measured.dot(up.cross(east)) / determinant),
-    up_m_s: round_speed(measured.dot(east.cross(north)) / determinant),
+    east_m_s: round_speed(flow.x),
+    north_m_s: round_speed(flow.y),
+    up_m_s: round_speed(flow.z),
   }
 }
+
+// Returns how far a beam's speed is from the one that a flow has along it.
+pub fn BeamSpeed.misfit(self, flow: Vector) -> F64 { (@speed_m_s - @direction.dot(flow)).abs() }
