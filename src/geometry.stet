@@ -16,7 +16,12 @@ pub type Slant = F64 where 0.0 <= it < 90.0, "must be at least 0 and under 90"
 
 // The slant is from the instrument's axis. The azimuth is clockwise from its forward mark, as seen
 // from above.
-pub data Beam { slant_deg: Slant, azimuth_deg: Bearing }
+pub data Beam {
+  slant_deg: Slant,
+  azimuth_deg: Bearing,
+  echo_offset: F64 = 0.0,  // added to its echoes, only when looking for spikes
+}
+
 pub Beam is Json
 
 pub type Head = [Beam; 4] where any_three_suffice(it), "three of them lie in or near one plane"

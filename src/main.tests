@@ -246,3 +246,40 @@ test "three good beams aren't checked for a misfit" with scenarios {
     ),
   ])
 }
+
+const dim_cell = cell_text(echoes: "120,120,85,85")
+
+// The third beam has this echo in the second cell.
+fn dim_ping(echo: Int) -> Text {
+  ping_text([dim_cell, cell_text(echoes: "120,120,{echo},85"), dim_cell, dim_cell])
+}
+
+test "offsets save a profile from two dim beams, and fish and weak echoes are still rejected"
+    with scenarios {
+  (first, second, offset) = each((":180", ":270", 35), (`_deg":0`, ":90", -35))
+  site = site_text
+    .replace(first, "{first},\"echo_offset\":{offset}")
+    .replace(second, "{second},\"echo_offset\":{offset}")
+  expect_profiles(site, [
+    (dim_ping(85), sound_profile),
+    (
+      dim_ping(116),
+      profile_text(
+        averaged(marked: 1),
+        four_beams(),
+        three_beams(`null,null,"spike",null`),
+        four_beams(),
+      ),
+    ),
+    (dim_ping(115), sound_profile),
+    (
+      dim_ping(49),
+      profile_text(
+        averaged(marked: 1),
+        four_beams(),
+        three_beams(`null,null,"weak_echo",null`),
+        four_beams(),
+      ),
+    ),
+  ])
+}

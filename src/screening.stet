@@ -1,4 +1,5 @@
 // Decides which readings can be trusted.
+import arrays
 import json { Json }
 import ./geometry { Distance, Instrument, by_beam }
 import ./ping { Cell, Ping }
@@ -42,11 +43,14 @@ pub Thresholds is Json
 // to mean that they have no reading.
 const max_speed_m_s = 20.0
 
+// A short sum of floats is out by less than this share of the largest number in it.
+const rounding = 1e-14
+
 // Whether a value is more than a limit above a base, going by the decimals that they were read
 // from. As floats, 2.2 - 1.2 is over 1, so an excess that's small enough to be rounding doesn't
 // count.
 fn is_over(value: F64, base: F64, limit: F64) -> Bool {
-  value - base - limit > max(value.abs(), base.abs()) * 1e-14
+  value - base - limit > max(value.abs(), base.abs()) * rounding
 }
 
 // A number of up to a million either way, that's written to six places.
@@ -62,11 +66,11 @@ pub proof fn is_over_is_exact(value: Millionths, base: Millionths, limit: Millio
   prove if value - base > limit { excess > 5e-7 }
   prove if value - base < limit { excess < -5e-7 }
   prove if value - base == limit and value.abs() >= base.abs() and value != 0 {
-    excess <= size * 1e-14
+    excess <= size * rounding
   }
 
-  prove if value - base == limit and value.abs() < base.abs() { excess <= size * 1e-14 }
-  prove if value == 0 and base == 0 and limit == 0 { excess <= size * 1e-14 }
+  prove if value - base == limit and value.abs() < base.abs() { excess <= size * rounding }
+  prove if value == 0 and base == 0 and limit == 0 { excess <= size * rounding }
 }
 
 // Whether a value is under one of the setup's limits, at it, or over by less than a millionth.
@@ -131,16 +135,70 @@ fn judge_cell(cell: Cell, min_echo: F64) -> [Reading; 4] {
   by_beam(beam => judge(cell.speed_m_s[beam], cell.echo[beam], min_echo))
 }
 
+// An offset is kept apart from its echo, since a sum near 0 wouldn't show how much rounding to
+// allow for.
+data Echo { recorded: F64, offset: F64 }
+
+fn Echo.is_louder(self, other: Echo, jump: F64) -> Bool {
+  if @offset == other.offset { return is_over(@recorded, other.recorded, jump) }
+  largest = max(max(@recorded.abs(), other.recorded.abs()), max(@offset.abs(), other.offset.abs()))
+  (@recorded - other.recorded) + (@offset - other.offset) - jump > largest * rounding
+}
+
+// Rounding never decides whether one echo and its offset are over a threshold above another's.
+pub proof fn is_louder_is_exact(
+  echo: Millionths,
+  offset: Millionths,
+  peer_echo: Millionths,
+  peer_offset: Millionths,
+  jump: Millionths,
+) {
+  spec own = Echo { recorded: F64(echo) / 1e6, offset: F64(offset) / 1e6 }
+  spec peer = Echo { recorded: F64(peer_echo) / 1e6, offset: F64(peer_offset) / 1e6 }
+  spec exact = (echo + offset) - (peer_echo + peer_offset)
+  claim own.is_louder(peer, F64(jump) / 1e6) == (exact > jump)
+
+  if offset == peer_offset {
+    is_over_is_exact(echo, peer_echo, jump)
+  } else {
+    prove if offset > peer_offset { own.offset - peer.offset > 5e-7 }
+    prove if offset < peer_offset { own.offset - peer.offset < -5e-7 }
+    prove own.offset > peer.offset or own.offset < peer.offset
+    excess = (own.recorded - peer.recorded) + (own.offset - peer.offset) - F64(jump) / 1e6
+    largest =
+      max(max(own.recorded.abs(), peer.recorded.abs()), max(own.offset.abs(), peer.offset.abs()))
+    prove if exact > jump { excess > 5e-7 }
+    prove if exact < jump { excess < -5e-7 }
+    prove 1e-7 <= largest <= 1.1e6
+    if exact == jump {
+      tie_is_within_rounding(echo, offset, peer_echo, peer_offset, jump, largest)
+    }
+  }
+}
+
 // A value stands out if it differs from at least two of its peers, and from more than half of them.
 // That leaves alone both sides of a shear layer, and the neighbors of a spike.
 fn is_most(differing: Int, peers: Int) -> Bool { differing >= 2 and differing * 2 > peers }
 
-fn stands_out(peers: [F64?], differs: fn(F64) -> Bool) -> Bool {
-  differing = peers.count(peer => peer is some(value) and differs(value))
-  is_most(differing, peers.count(peer => peer is not none))
+// How another echo compares with the one that's being judged.
+type Peer = absent | quieter | as_loud
+
+fn stands_out(peers: [Peer]) -> Bool {
+  is_most(peers.count(peer => peer is :quieter), peers.count(peer => peer is not :absent))
 }
 
-fn other_beams(beam: Int, value: fn(Int) -> F64?) -> [F64?; 3] {
+fn compare_across(own: Echo, echo: F64?, offset: F64, jump: Jump) -> Peer {
+  recorded = echo else return :absent
+  if own.is_louder(Echo { recorded, offset }, jump) { :quieter } else { :as_loud }
+}
+
+// Within one beam, its offset cancels.
+fn compare_along(own: Echo, echo: F64?, jump: Jump) -> Peer {
+  recorded = echo else return :absent
+  if is_over(own.recorded, recorded, jump) { :quieter } else { :as_loud }
+}
+
+fn other_beams(beam: Int, value: fn(Int) -> Peer) -> [Peer; 3] {
   [value((beam + 1) % 4), value((beam + 2) % 4), value((beam + 3) % 4)]
 }
 
@@ -197,54 +255,64 @@ fn is_echo_spike(
     if cell[other] is :good(peer) { identical(ping.cells[at].echo[other], some(peer.echo)) }
   }
 
-  claim if has_even_echo(ping, at, beam, thresholds.spike_echo) { not result } by { cases beam }
-  claim if has_lone_loud_echo(ping, at, beam, thresholds.spike_echo) and cell[beam] is :good(_) {
+  claim if has_even_echo(ping, at, beam, instrument, thresholds.spike_echo) { not result } by {
+    cases beam
+  }
+
+  claim if has_lone_loud_echo(ping, at, beam, instrument, thresholds.spike_echo)
+      and cell[beam] is :good(_) {
     result
   } by {
     cases beam
   }
 
   jump = thresholds.spike_echo
-  :good(own) = cell[beam] else return false
-  across = other_beams(beam, other => ping.cells[at].echo[other])
-  as_loud = across.count(peer => peer is some(echo) and not is_over(own.echo, echo, jump))
-  if as_loud >= 2 { return false }
+  :good(sample) = cell[beam] else return false
+  own = Echo { recorded: sample.echo, offset: instrument.beams[beam].echo_offset }
+  across = other_beams(beam, other => {
+    compare_across(own, ping.cells[at].echo[other], instrument.beams[other].echo_offset, jump)
+  })
 
-  good_across = other_beams(beam, other => cell[other].sample()?.echo)
+  if across.count(peer => peer is :as_loud) >= 2 { return false }
+
+  good_across = other_beams(beam, other => {
+    compare_across(own, cell[other].sample()?.echo, instrument.beams[other].echo_offset, jump)
+  })
+
   own_beam = echoes_along(ping, at, beam, instrument, thresholds)
-  along = [own_beam[2], own_beam[3], own_beam[5], own_beam[6]]  // within two cells
+  nearby = [own_beam[2], own_beam[3], own_beam[5], own_beam[6]]  // within two cells
+  along = arrays.map(nearby, echo => compare_along(own, echo, jump))
 
-  prove if has_even_echo(ping, at, beam, jump) {
-    along.all(peer => not is_far_above(own.echo, peer, jump))
+  prove if has_even_echo(ping, at, beam, instrument, jump) {
+    along.all(peer => peer is not :quieter)
   }
 
-  prove if has_even_echo(ping, at, beam, jump) {
-    across.all(peer => not is_far_above(own.echo, peer, jump))
+  prove if has_even_echo(ping, at, beam, instrument, jump) {
+    across.all(peer => peer is not :quieter)
   } by {
     cases beam
   }
 
-  prove if has_even_echo(ping, at, beam, jump) {
-    good_across.all(peer => not is_far_above(own.echo, peer, jump))
+  prove if has_even_echo(ping, at, beam, instrument, jump) {
+    good_across.all(peer => peer is not :quieter)
   } by {
     cases beam
   }
 
-  prove if has_lone_loud_echo(ping, at, beam, jump) {
-    along.all(peer => peer is none or is_far_above(own.echo, peer, jump))
+  prove if has_lone_loud_echo(ping, at, beam, instrument, jump) {
+    along.all(peer => peer is not :as_loud)
   }
 
-  prove if has_lone_loud_echo(ping, at, beam, jump) {
-    across.count(peer => is_far_above(own.echo, peer, jump)) >= 2
+  prove if has_lone_loud_echo(ping, at, beam, instrument, jump) {
+    across.count(peer => peer is :quieter) >= 2
   } by {
     cases beam
   }
 
   around = [across[0], across[1], across[2], along[0], along[1], along[2], along[3]]
-  stands_out(good_across, echo => is_over(own.echo, echo, jump))
-    or stands_out(around, echo => is_over(own.echo, echo, jump))
-    or (across.any(peer => peer is some(echo) and is_over(own.echo, echo, jump))
-      and is_in_short_run(own_beam, jump))
+  stands_out(good_across)
+    or stands_out(around)
+    or (across.has(:quieter) and is_in_short_run(own_beam, jump))
 }
 
 fn good_speed(cells: [[Reading; 4]], at: Int, beam: Int) -> F64? {
@@ -373,15 +441,19 @@ spec fn is_far_above(value: F64?, base: F64?, jump: Jump) -> Bool {
   value is some(high) and base is some(low) and is_over(high, low, jump)
 }
 
-spec fn quieter_beams(cell: Cell, beam: Int, jump: Jump) -> Int {
-  [0, 1, 2, 3].count(
-    other => other != beam and is_far_above(cell.echo[beam], cell.echo[other], jump)
-  )
+spec fn quieter_beams(cell: Cell, beam: Int, instrument: Instrument, jump: Jump) -> Int {
+  echo = cell.echo[beam] else return 0
+  own = Echo { recorded: echo, offset: instrument.beams[beam].echo_offset }
+  [0, 1, 2, 3].count(other => {
+    other != beam
+      and cell.echo[other] is some(recorded)
+      and own.is_louder(Echo { recorded, offset: instrument.beams[other].echo_offset }, jump)
+  })
 }
 
 // No echo around this one is much quieter.
-spec fn has_even_echo(ping: Ping, at: Int, beam: Int, jump: Jump) -> Bool {
-  quieter_beams(ping.cells[at], beam, jump) == 0
+spec fn has_even_echo(ping: Ping, at: Int, beam: Int, instrument: Instrument, jump: Jump) -> Bool {
+  quieter_beams(ping.cells[at], beam, instrument, jump) == 0
     and all_nearby(
       ping,
       at,
@@ -411,8 +483,14 @@ spec fn has_even_speed(
 
 // This echo is much louder than two other beams', and than each nearby one in its own beam. It
 // doesn't matter whether those readings are good.
-spec fn has_lone_loud_echo(ping: Ping, at: Int, beam: Int, jump: Jump) -> Bool {
-  quieter_beams(ping.cells[at], beam, jump) >= 2 and all_nearby(ping, at, near => {
+spec fn has_lone_loud_echo(
+  ping: Ping,
+  at: Int,
+  beam: Int,
+  instrument: Instrument,
+  jump: Jump,
+) -> Bool {
+  quieter_beams(ping.cells[at], beam, instrument, jump) >= 2 and all_nearby(ping, at, near => {
     near.echo[beam] is none or is_far_above(ping.cells[at].echo[beam], near.echo[beam], jump)
   })
 }
@@ -444,13 +522,15 @@ fn screen_cell(
   }
 
   claim every beam in 0..4 {
-    if has_even_echo(ping, at, beam, thresholds.spike_echo) {
+    if has_even_echo(ping, at, beam, instrument, thresholds.spike_echo) {
       result[beam] is not :rejected(:spike)
     }
   }
 
   claim every beam in 0..4 {
-    if has_lone_loud_echo(ping, at, beam, thresholds.spike_echo) { result[beam] is :rejected(_) }
+    if has_lone_loud_echo(ping, at, beam, instrument, thresholds.spike_echo) {
+      result[beam] is :rejected(_)
+    }
   }
 
   if is_near_surface(at, ping.depth_m, instrument, thresholds) {
@@ -488,7 +568,7 @@ pub fn screen(ping: Ping, instrument: Instrument, thresholds: Thresholds) -> Lis
   // Even water is never taken for a fish.
   claim every at in 0..ping.cells.size {
     every beam in 0..4 {
-      if has_even_echo(ping, at, beam, thresholds.spike_echo)
+      if has_even_echo(ping, at, beam, instrument, thresholds.spike_echo)
           and has_even_speed(ping, result, at, beam, thresholds.spike_speed_m_s) {
         result[at][beam] is not :rejected(:spike)
       }
@@ -498,7 +578,7 @@ pub fn screen(ping: Ping, instrument: Instrument, thresholds: Thresholds) -> Lis
   // A lone, loud fish is never kept, whatever is wrong with the readings around it.
   claim every at in 0..ping.cells.size {
     every beam in 0..4 {
-      if has_lone_loud_echo(ping, at, beam, thresholds.spike_echo) {
+      if has_lone_loud_echo(ping, at, beam, instrument, thresholds.spike_echo) {
         result[at][beam] is :rejected(_)
       }
     }
@@ -615,7 +695,7 @@ spec fn is_same_or_bad(
   fault = own_fault(a.cells[at], beam, thresholds.min_echo, near_surface)
   identical(a.cells[at].speed_m_s[beam], b.cells[at].speed_m_s[beam])
     or (fault == own_fault(b.cells[at], beam, thresholds.min_echo, near_surface)
-      and (fault is not none or has_lone_loud_echo(a, at, beam, thresholds.spike_echo)))
+      and (fault is not none or has_lone_loud_echo(a, at, beam, instrument, thresholds.spike_echo)))
 }
 
 pub proof fn screen_ignores_bad_speeds(

@@ -4,9 +4,14 @@ import ./fixtures { instrument, steady_ping }
 const usual = fixtures.thresholds
 
 // Lists each rejected reading's cell, beam and reason.
-fn rejections(ping: Ping, thresholds: Thresholds = usual) -> List<(Int, Int, Reason)> {
+fn rejections(
+  ping: Ping,
+  thresholds: Thresholds = usual,
+  offsets: [F64; 4] = [0.0; 4],
+) -> List<(Int, Int, Reason)> {
+  beams = by_beam(beam => geometry.Beam { ..instrument.beams[beam], echo_offset: offsets[beam] })
   var found = List<(Int, Int, Reason)>()
-  for cell, readings in screen(ping, instrument, thresholds) {
+  for cell, readings in screen(ping, Instrument { ..instrument, beams }, thresholds) {
     for beam, reading in readings {
       if reading is :rejected(reason) { found.push((cell, beam, reason)) }
     }
@@ -274,6 +279,43 @@ test "a jump in echo is a spike from just over the threshold, whatever its digit
   }
 }
 
+test "an offset neither saves a weak echo nor makes one weak" {
+  var ping = steady_ping(3), offsets = [0.0; 4]
+  beam = each(0..4)
+  for edit cell in ping.cells { cell.echo[beam] = 50.0 }
+  ping.cells[1].echo[beam] = 49.9
+  offsets[beam] = each(50.0, -50.0)
+  expect rejections(ping, usual, offsets) == [(1, beam, :weak_echo)]
+}
+
+test "an offset that all the beams share changes nothing, however large" {
+  var ping = steady_ping(5)
+  ping.cells[1].echo[0] = 130.0
+  ping.cells[3].echo[2] = 130.001
+  expect rejections(ping, usual, [each(-100.0, 1e20, F64.max_value()); 4]) == [(3, 2, :spike)]
+}
+
+test "an echo and its offset are a spike from just over the threshold, even where they cancel" {
+  // These are in thousandths. The water is as loud in each beam, once its offset is added.
+  (jump, water) = (each(100, 300, 30_000), each(0, 100, 200_100, -200_100))
+  thresholds = Thresholds { ..usual, min_echo: -300.0, spike_echo: thousandths(jump) }
+  for scale in [1, 100] {
+    for step in -2000..2000 by 7 {
+      recorded = [step * scale, 100, 700, -step]
+      offsets = by_beam(beam => thousandths(water - recorded[beam]))
+      var ping = steady_ping(5)
+      for edit cell in ping.cells {
+        cell.echo = by_beam(beam => some(thousandths(recorded[beam])))
+      }
+
+      ping.cells[2].echo[0] = thousandths(recorded[0] + jump)
+      expect rejections(ping, thresholds, offsets) == []
+      ping.cells[2].echo[0] = thousandths(recorded[0] + jump + 1)
+      expect rejections(ping, thresholds, offsets) == [(2, 0, :spike)]
+    }
+  }
+}
+
 test "a cell that ends exactly at the surface less the margin is kept" {
   deployed = Instrument { ..instrument, height_m: 0.7, first_cell_m: 1.7, cell_size_m: 1.1 }
   waves = Thresholds { ..usual, surface_margin_m: 1.0 }
@@ -299,7 +341,16 @@ expect is_over(F64.max_value(), -F64.max_value(), 30.0)
 
 // README.md's rules in whole numbers, which share no code with screening. Speeds are in tenths of a
 // metre a second, and the thresholds are the usual ones.
-data ModelReading { at: Int, beam: Int, speed: Int?, echo: Int?, verdict: Reason? = none }
+data ModelReading {
+  at: Int,
+  beam: Int,
+  speed: Int?,
+  echo: Int?,
+  offset: Int,
+  verdict: Reason? = none,
+}
+
+fn ModelReading.loudness(self) -> Int? { (try @echo) + @offset }
 
 fn ModelReading.is_beside(self, other: ModelReading) -> Bool {
   @at == other.at and @beam != other.beam
@@ -316,14 +367,14 @@ fn ModelReading.fault(self, clear_cells: Int) -> Reason? {
 }
 
 fn ModelReading.is_loud(self, all: [ModelReading]) -> Bool {
-  own = @echo else return false
+  own = @loudness() else return false
   around = all.filter(peer => {
     (@is_beside(peer) or @is_along(peer))
       and peer.echo is not none
       and peer.verdict != :near_surface
   })
 
-  quieter = around.filter(peer => peer.echo is some(echo) and own - echo > 30)
+  quieter = around.filter(peer => peer.loudness() is some(echo) and own - echo > 30)
   if quieter.count(peer => @is_beside(peer) and peer.verdict is none) >= 2 { return true }
   as_loud = around.count(peer => @is_beside(peer) and not quieter.has(peer))
   as_loud < 2
@@ -332,10 +383,12 @@ fn ModelReading.is_loud(self, all: [ModelReading]) -> Bool {
 }
 
 fn ModelReading.is_brief(self, all: [ModelReading]) -> Bool {
-  own = @echo else return false
+  own = @loudness() else return false
   heard = all.filter(peer => peer.beam == @beam and peer.verdict != :near_surface)
-  quiet = heard.filter(peer => peer.echo is some(echo) and own - echo > 30).map(peer => peer.at)
-  loud = heard.filter(peer => peer.echo is some(echo) and own - echo <= 30).map(peer => peer.at)
+  quiet =
+    heard.filter(peer => peer.loudness() is some(echo) and own - echo > 30).map(peer => peer.at)
+  loud =
+    heard.filter(peer => peer.loudness() is some(echo) and own - echo <= 30).map(peer => peer.at)
   quiet.any(end => [1, 2, 3, 4].any(past => {
     (end - @at).abs() + past <= 5 and not loud.has(@at + past * (@at - end).sign())
   }))
@@ -368,9 +421,16 @@ fn model_rejections(take all: List<ModelReading>, clear_cells: Int) -> List<(Int
 // Many pairs of these are exactly a threshold apart, or just over.
 const model_speeds: List<Int?> = [none, -328, 1, 2, 12, 12, 12, 12, 22, 23, 200, 201]
 const model_echoes: List<Int?> = [none, 20, 49, 50, 50, 55, 80, 80, 81, 120]
+const model_offsets = [-30, -1, 0, 0, 1, 25, 30, 31]
 
 test "screening agrees with a plain model of its rules" (seed: u32) {
   var rng = random.new(seed)
+  expect_as_modeled(edit rng, [0; 4])
+  offsets = by_beam(_ => model_offsets[rng.below(model_offsets.size)])
+  expect_as_modeled(edit rng, offsets)
+}
+
+fn expect_as_modeled(edit rng: random.Rng, offsets: [Int; 4]) {
   for size in 0..9 {
     clear_cells = max(size - rng.below(3), 0)
     var ping = steady_ping(size, depth_m: F64(clear_cells) + 1.5), all = List<ModelReading>()
@@ -380,10 +440,11 @@ test "screening agrees with a plain model of its rules" (seed: u32) {
         echo = model_echoes[rng.below(model_echoes.size)]
         cell.speed_m_s[beam] = speed.map(tenths => F64.from_decimal(tenths, -1))
         cell.echo[beam] = echo.map(counts => F64(counts))
-        all.push(ModelReading { at, beam, speed, echo })
+        all.push(ModelReading { at, beam, speed, echo, offset: offsets[beam] })
       }
     }
 
-    expect rejections(ping) == model_rejections(all, clear_cells)
+    expect rejections(ping, usual, by_beam(beam => F64(offsets[beam])))
+      == model_rejections(all, clear_cells)
   }
 }

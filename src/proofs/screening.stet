@@ -12,6 +12,55 @@ proof fn close_reach_is_enough(reach: F64, twice_reach: Int, depth: Millimetres)
   prove if twice_reach > 2 * depth { reach > F64(depth) / 1e3 + 4e-4 }
 }
 
+// Where two echoes and their offsets are exactly a threshold apart, any excess is within the
+// allowance.
+proof fn tie_is_within_rounding(
+  echo: Millionths,
+  offset: Millionths,
+  peer_echo: Millionths,
+  peer_offset: Millionths,
+  jump: Millionths,
+  largest: F64,
+) {
+  require (echo + offset) - (peer_echo + peer_offset) == jump, 1e-7 <= largest <= 1.1e6
+  require (F64(echo) / 1e6).abs() <= largest, (F64(peer_echo) / 1e6).abs() <= largest
+  require (F64(offset) / 1e6).abs() <= largest, (F64(peer_offset) / 1e6).abs() <= largest
+
+  claim (F64(echo) / 1e6 - F64(peer_echo) / 1e6)
+      + (F64(offset) / 1e6 - F64(peer_offset) / 1e6)
+      - F64(jump) / 1e6
+    <= largest * rounding
+
+  in_echo = F64(echo) / 1e6 - F64(peer_echo) / 1e6
+  in_offset = F64(offset) / 1e6 - F64(peer_offset) / 1e6
+  prove (in_echo - F64(echo - peer_echo) / 1e6).abs() <= largest * 2e-15
+  prove (in_offset - F64(offset - peer_offset) / 1e6).abs() <= largest * 2e-15
+  prove in_echo.abs() <= largest * 2.1 and in_offset.abs() <= largest * 2.1
+  close_parts_are_enough(in_echo, in_offset, echo - peer_echo, offset - peer_offset, jump, largest)
+}
+
+proof fn close_parts_are_enough(
+  a: F64,
+  b: F64,
+  exact_a: Int,
+  exact_b: Int,
+  total: Millionths,
+  largest: F64,
+) {
+  require exact_a.abs() <= 2_000_000_000_000, exact_b.abs() <= 2_000_000_000_000
+  require exact_a + exact_b == total, 1e-7 <= largest <= 1.1e6
+  require a.abs() <= largest * 2.1, (a - F64(exact_a) / 1e6).abs() <= largest * 2e-15
+  require b.abs() <= largest * 2.1, (b - F64(exact_b) / 1e6).abs() <= largest * 2e-15
+
+  claim a + b - F64(total) / 1e6 <= largest * rounding
+
+  excess = a + b - F64(total) / 1e6
+  prove a.abs() <= 3e6 and b.abs() <= 3e6
+  prove if exact_a >= 0 and exact_b >= 0 { excess <= largest * rounding }
+  prove if exact_a < 0 and exact_b < 0 { excess <= largest * rounding }
+  prove if exact_a >= 0 and exact_b < 0 and total >= 0 { excess <= largest * rounding }
+}
+
 proof fn even_speed_is_no_spike(
   ping: Ping,
   cells: List<[Reading; 4]>,
