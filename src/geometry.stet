@@ -13,6 +13,7 @@ pub type Bearing = F64 where -360.0 <= it <= 360.0, "must be from -360 to 360"
 pub type Pitch = F64 where -90.0 <= it <= 90.0, "must be from -90 to 90"
 pub type Roll = F64 where -180.0 <= it <= 180.0, "must be from -180 to 180"
 pub type Slant = F64 where 0.0 <= it < 90.0, "must be at least 0 and under 90"
+pub type Tilt = F64 where 0.0 <= it <= 180.0, "must be from 0 to 180"
 
 // The slant is from the instrument's axis. The azimuth is clockwise from its forward mark, as seen
 // from above.
@@ -62,6 +63,14 @@ pub fn Beam.direction(self, attitude: Attitude) -> Vector {
   (level_forward, up) = rotate(forward, rolled_up, attitude.pitch_deg)
   (north, east) = rotate(level_forward, level_right, attitude.heading_deg)
   vec3(east, north, up)
+}
+
+// Returns the angle between the instrument's axis and straight up. An arccosine would lose small
+// ones.
+pub fn tilt_deg(pitch_deg: Pitch, roll_deg: Roll) -> F64 {
+  central = Beam { slant_deg: 0.0, azimuth_deg: 0.0 }
+  leaning = central.direction(Attitude { ..level, pitch_deg, roll_deg })
+  leaning.x.hypot(leaning.y).atan2(leaning.z).to_degrees()
 }
 
 // Rounding leaves a level beam with a z of around 1e-16, which is far below this.

@@ -77,3 +77,20 @@ test "a beam that's tipped level crosses no height, and one just short of that d
     }
   }
 }
+
+expect tilt_deg(12.0, 12.0).is_near(16.908, 0.001)
+
+test "a pitch or a roll alone is the whole tilt" (pitch_deg: Pitch, roll_deg: Roll) {
+  expect tilt_deg(pitch_deg, 0.0).is_near(pitch_deg.abs(), 1e-12)
+  expect tilt_deg(0.0, roll_deg).is_near(roll_deg.abs(), 1e-12)
+}
+
+test "a tilt's cosine is the product of the pitch's and the roll's" (
+  pitch_deg: Pitch,
+  roll_deg: Roll,
+) {
+  tilt = tilt_deg(pitch_deg, roll_deg)
+  expect 0.0 <= tilt <= 180.0
+  product = pitch_deg.to_radians().cos() * roll_deg.to_radians().cos()
+  expect tilt.to_radians().cos().is_near(product, 1e-12)
+}

@@ -65,7 +65,7 @@ spec fn due_at(cells: [[Reading; 4]], beam: Int, position: F64) -> Reading {
 }
 
 // The height and each of its beams are rejected for one reason.
-pub spec fn Level.is_all_rejected(self, reason: Reason) -> Bool {
+spec fn Level.is_all_rejected(self, reason: Reason) -> Bool {
   @flow == :rejected(Rejection { reason })
     and every beam in 0..4 { @beam_rejections[beam] == reason }
 }
@@ -110,7 +110,7 @@ spec fn speed_of(reading: Reading, direction: Vector) -> [BeamSpeed] {
 }
 
 // Whether a level is made from what screening found where each beam crosses its height.
-pub spec fn Level.follows_screening(
+spec fn Level.follows_screening(
   self,
   cells: [[Reading; 4]],
   depth_m: F64,
@@ -127,6 +127,24 @@ pub spec fn Level.follows_screening(
   })
 
   @is_made_from(due, directions, max_misfit_m_s)
+}
+
+// Too great a depth comes before all other reasons, and then too great a tilt.
+pub spec fn Level.follows_ping(
+  self,
+  ping: Ping,
+  instrument: Instrument,
+  thresholds: Thresholds,
+) -> Bool {
+  if screening.is_too_deep(ping, thresholds) { return @is_all_rejected(:impossible_depth) }
+  if screening.is_too_tilted(ping, thresholds) { return @is_all_rejected(:too_tilted) }
+  @follows_screening(
+    screening.screen(ping, instrument, thresholds),
+    ping.depth_m,
+    instrument,
+    aim(ping, instrument),
+    thresholds.max_misfit_m_s,
+  )
 }
 
 // Returns what a beam read at a position that's counted in cells, from the middle of the first.
@@ -248,14 +266,10 @@ pub fn measure(
 ) -> List<Level> {
   claim result.size == heights.size
   claim every at, level in result { level.height_m == heights[at] and level.agrees_with_beams() }
-  claim every level in result {
-    level.follows_screening(
-      screening.screen(ping, instrument, thresholds),
-      ping.depth_m,
-      instrument,
-      aim(ping, instrument),
-      thresholds.max_misfit_m_s,
-    )
+  claim every level in result { level.follows_ping(ping, instrument, thresholds) }
+
+  if screening.ping_fault(ping, thresholds) is some(reason) {
+    return heights.map(height_m => reject_all_beams(height_m, reason))
   }
 
   cells = screening.screen(ping, instrument, thresholds)

@@ -283,3 +283,58 @@ test "offsets save a profile from two dim beams, and fish and weak echoes are st
     ),
   ])
 }
+
+test "a ping that leans too far is rejected before any other reason" with scenarios {
+  pitched_cell = cell_text("0.5176,-0.4483,-1.4142,-0.4483")
+  expect_profiles(site_with(`"max_tilt_deg":15`), [
+    (ping_text(four(pitched_cell), pitch_deg: 15.0), sound_profile),
+    (ping_text(four(sound_cell), 12.0, -12.0, depth_m: 5.0), rejected_profile("too_tilted")),
+    (ping_text(four(sound_cell), roll_deg: 180.0), rejected_profile("too_tilted")),
+    (ping_text([], roll_deg: 16.0), rejected_profile("too_tilted")),
+  ])
+}
+
+test "a ping that's too deep is rejected for that, however it leans" with scenarios {
+  cells = four(sound_cell)
+  expect_profiles(site_with(`"max_tilt_deg":15,"max_depth_m":60`), [
+    (ping_text(cells, depth_m: 60.0), sound_profile),
+    (ping_text(cells, depth_m: 9999.0), rejected_profile("impossible_depth")),
+    (ping_text(cells, roll_deg: 80.0, depth_m: 9999.0), rejected_profile("impossible_depth")),
+  ])
+}
+
+test "a setup with no limits or offsets trusts the instrument" with scenarios {
+  outshone = level_text("rejected", `"reason":"spike"`, `"spike","spike",null,null`)
+  expect_profiles(site_text, [
+    (ping_text(four(stuck_cell), depth_m: 9999.0), stuck_profile),
+    (dim_ping(85), even_profile(no_data, outshone)),
+  ])
+}
+
+test "a depth or an angle that no ping may have is skipped, even under a limit" with scenarios {
+  (line, message) = each(
+    (ping_text([], depth_m: 11_000.5), `"depth_m": must be from 0 to 11000`),
+    (ping_text([], pitch_deg: 91.0), `"pitch_deg": must be from -90 to 90`),
+  )
+  with_tool(() => {
+    write_file("setup", site_with(`"max_tilt_deg":0,"max_depth_m":11000`))
+    expect run_command("-s setup", input: line)
+      == CommandResult { exit_code: 1, stderr: "straighten: skipped line 1: {message}\n" }
+  })
+}
+
+test "a depth or tilt limit that's out of its range is refused by name" with scenarios {
+  (field, value, range) = each(
+    ("max_depth_m", "0", "above 0 and at most 11000"),
+    ("max_depth_m", "11000.0000001", "above 0 and at most 11000"),
+    ("max_tilt_deg", "-0.0000001", "from 0 to 180"),
+    ("max_tilt_deg", "180.0000001", "from 0 to 180"),
+  )
+  with_tool(() => {
+    write_file("setup", site_with("\"{field}\":{value}"))
+    expect run_command("-s setup pings") == CommandResult {
+      exit_code: 2,
+      stderr: "straighten: can't use the setup: \"screening.{field}\": must be {range}\n",
+    }
+  })
+}

@@ -20,15 +20,15 @@ pub fn straighten(ping: Ping, setup: Setup) -> Profile {
   claim every level in result.heights { level.agrees_with_beams() }
 
   // Each height's reasons and speeds are those that screening found where the beams cross it,
-  // unless four good beams disagree.
+  // unless a misfit, the depth or the tilt is over its limit.
   claim every level in result.heights {
-    level.follows_screening(
-      screening.screen(ping, setup.instrument, setup.screening),
-      ping.depth_m,
-      setup.instrument,
-      levels.aim(ping, setup.instrument),
-      setup.screening.max_misfit_m_s,
-    )
+    level.follows_ping(ping, setup.instrument, setup.screening)
+  }
+
+  // A failed depth sensor or a toppled frame gives no flow anywhere.
+  claim if screening.is_too_deep(ping, setup.screening)
+      or screening.is_too_tilted(ping, setup.screening) {
+    result.rotor == :no_data and every level in result.heights { level.velocity() is none }
   }
 
   claim setup.rotor.is_fair_average(result.rotor, result.heights, setup.heights.step_m)

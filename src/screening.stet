@@ -1,13 +1,15 @@
 // Decides which readings can be trusted.
 import arrays
 import json { Json }
-import ./geometry { Distance, Instrument, by_beam }
+import ./geometry { Distance, Instrument, Tilt, by_beam, tilt_deg }
 import ./ping { Cell, Ping }
 
 part proofs/screening
 
 // Why there's no value. Where several reasons apply equally, the first of them is given.
 pub type Reason =
+  | impossible_depth
+  | too_tilted
   | above_surface
   | near_surface
   | out_of_range
@@ -27,6 +29,7 @@ fn Reading.sample(self) -> Sample? {
 }
 
 pub type Jump = F64 where it > 0.0, "must be above 0"
+pub type DepthLimit = F64 where 0.0 < it <= 11_000.0, "must be above 0 and at most 11000"
 
 // Echoes are in the instrument's own units, so their thresholds have no default.
 pub data Thresholds {
@@ -35,6 +38,8 @@ pub data Thresholds {
   spike_speed_m_s: Jump = 1.0,
   surface_margin_m: Distance = 0.0,  // how far wave troughs reach below the ping's depth
   max_misfit_m_s: Jump? = none,
+  max_depth_m: DepthLimit? = none,
+  max_tilt_deg: Tilt? = none,
 }
 
 pub Thresholds is Json
@@ -80,6 +85,29 @@ pub fn is_within_limit(value: F64, limit: F64) -> Bool {
   }
 
   is_over(limit, value, -1e-6)
+}
+
+pub spec fn is_too_deep(ping: Ping, thresholds: Thresholds) -> Bool {
+  thresholds.max_depth_m is some(limit) and not is_within_limit(ping.depth_m, limit)
+}
+
+pub spec fn is_too_tilted(ping: Ping, thresholds: Thresholds) -> Bool {
+  thresholds.max_tilt_deg is some(limit)
+    and not is_within_limit(tilt_deg(ping.pitch_deg, ping.roll_deg), limit)
+}
+
+// Returns why none of a ping can be trusted, if that's so.
+pub fn ping_fault(ping: Ping, thresholds: Thresholds) -> Reason? {
+  if thresholds.max_depth_m is some(limit) and not is_within_limit(ping.depth_m, limit) {
+    return :impossible_depth
+  }
+
+  max_tilt_deg = try thresholds.max_tilt_deg
+  if is_within_limit(tilt_deg(ping.pitch_deg, ping.roll_deg), max_tilt_deg) {
+    none
+  } else {
+    :too_tilted
+  }
 }
 
 // Some of a beam's sound leaks straight up, and its echo from the surface drowns every cell that
