@@ -27,3 +27,19 @@ sed -e 's/"cell_size_m": 2/"cell_size_m": 0.001/' \
 pings 1 220000 | "$PROGRAM" --setup fine.json > out
 grep -qF "$right" out
 test "$(tr ',' '\n' < out | grep -c four_beams)" = 200001
+
+# Limits and offsets change nothing for a sound instrument.
+sed -e 's/"min_echo"/"max_misfit_m_s": 0.01, "max_depth_m": 11000, "max_tilt_deg": 0, &/' \
+  -e 's/"azimuth_deg": 90/&, "echo_offset": 30/' fine.json > limited.json
+pings 1 220000 > large
+"$PROGRAM" --setup limited.json large | cmp - out
+
+# Edits the large ping by $1, and expects every height to be rejected as $2.
+expect_rejected() {
+  sed "$1" large | "$PROGRAM" --setup limited.json > out
+  grep -qF no_data out
+  test "$(tr ',' '\n' < out | grep -cF "\"reason\":\"$2\"")" = 200001
+}
+
+expect_rejected 's/-0.684/0/g' beams_disagree
+expect_rejected 's/"roll_deg":0/"roll_deg":1/' too_tilted
