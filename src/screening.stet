@@ -1,5 +1,4 @@
 // Decides which readings can be trusted.
-import arrays
 import json { Json }
 import ./geometry { Distance, Instrument, Tilt, by_beam, tilt_deg }
 import ./ping { Cell, Ping }
@@ -230,6 +229,10 @@ fn other_beams(beam: Int, value: fn(Int) -> Peer) -> [Peer; 3] {
   [value((beam + 1) % 4), value((beam + 2) % 4), value((beam + 3) % 4)]
 }
 
+fn within_two_cells(value: fn(Int) -> Peer) -> [Peer; 4] {
+  [value(-2), value(-1), value(1), value(2)]
+}
+
 fn by_offset(value: fn(Int) -> F64?) -> [F64?; 9] {
   [value(-4), value(-3), value(-2), value(-1), value(0), value(1), value(2), value(3), value(4)]
 }
@@ -308,8 +311,14 @@ fn is_echo_spike(
   })
 
   own_beam = echoes_along(ping, at, beam, instrument, thresholds)
-  nearby = [own_beam[2], own_beam[3], own_beam[5], own_beam[6]]  // within two cells
-  along = arrays.map(nearby, echo => compare_along(own, echo, jump))
+  along = within_two_cells(step => compare_along(own, own_beam[4 + step], jump))
+
+  prove identical(ping.cells[at].echo[beam], some(own.recorded))
+  prove if has_lone_loud_echo(ping, at, beam, instrument, jump) {
+    [own_beam[2], own_beam[3], own_beam[5], own_beam[6]].all(
+      echo => echo is none or is_far_above(own.recorded, echo, jump)
+    )
+  }
 
   prove if has_even_echo(ping, at, beam, instrument, jump) {
     along.all(peer => peer is not :quieter)
