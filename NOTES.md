@@ -8,11 +8,15 @@ None.
 2. A velocity made from three beams is marked, and no other is.
 3. A weak echo, a fish that README.md's spike rules describe or a reading too near the surface never
    gets into a velocity. No echo offset lets a weak echo in.
-4. A rejected reading never counts as zero in an average.
-5. Every height appears exactly once in each profile, with a value or a reason.
+4. A rejected reading never counts as zero in an average or any other figure, over time or across the
+   rotor.
+5. Every height appears exactly once in each profile and each summary, with a value or a reason. A
+   summary also shows where three beams were used.
 6. However the instrument leans or faces, the same current gives the same east, north and up.
 7. With a misfit limit, no velocity comes from four beams that disagree by more than it.
 8. A ping that's over the depth or tilt limit gives no velocity, and still lists every height.
+9. With `--period`, every ping that isn't skipped counts in exactly one summary, whose period holds its
+   time. Memory doesn't grow with the number of pings.
 
 ## Other rules
 - A beam is good at a height if the cell that it crosses that height in is good. Its speed is
@@ -28,3 +32,10 @@ None.
 - Coverage is rounded down, so 1.000 means that every height in the disc has a velocity.
 - Distances and heights are at most 11,000 m. Blank lines are ignored. A setup with an unknown field
   is refused.
+- With `--period`, a time has a capital `T`, and ends in a capital `Z` or an offset with a colon and
+  minutes. In UTC, it's in the years 0000 to 9999.
+- A leap second, 23:59:60 UTC on June 30 or December 31, counts in that day's last period. Any other
+  60th second isn't a real time.
+- A skipped line doesn't end a period, whatever its time.
+- If the input can't be read to its end, the pings that were read still get their summary.
+- A tie in `turbulence` or `power_speed_m_s` goes to even, as a mean's does.
