@@ -3,6 +3,7 @@
 import json { Json }
 import ./geometry { Attitude, Instrument, Vector, by_beam }
 import ./heights { Height }
+import ./layer { Current, Layer }
 import ./ping { Ping }
 import ./screening { Jump, Reading, Reason, Sample, Thresholds }
 import ./velocity { BeamSpeed, Velocity }
@@ -29,6 +30,25 @@ pub fn Level.velocity(self) -> Velocity? {
   match @flow {
     :four_beams(found) | :three_beams(found) => found
     :rejected(_) => none
+  }
+}
+
+pub Level is Layer {
+  fn height(self) -> Height { @height_m }
+
+  fn current(self) -> Current? {
+    claim result?.velocity == @velocity()
+    claim if result is some(given) {
+      given.speed_m_s == given.velocity.horizontal_speed()
+        and given.has_three_beams == (@flow is :three_beams(_))
+    }
+
+    velocity = try @velocity()
+    Current {
+      velocity,
+      speed_m_s: velocity.horizontal_speed(),
+      has_three_beams: @flow is :three_beams(_),
+    }
   }
 }
 

@@ -1,4 +1,5 @@
-import ./levels { Flow, Rejection }
+import ./levels { Flow, Level, Rejection }
+import ./velocity { Velocity }
 
 const rotor = Rotor { hub_height_m: 10, diameter_m: 4 }
 const lost = Flow.rejected(Rejection { reason: :weak_echo })
