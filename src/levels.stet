@@ -191,8 +191,7 @@ fn read_beam(cells: [[Reading; 4]], beam: Int, position: F64) -> Reading {
 fn commonest(rejections: [Reason?]) -> Reason {
   claim if rejections.any(found => found is not none) { rejections.has(result) }
 
-  Reason.all.min_by(reason => -rejections.count(found => found == reason))
-    else panic("there are reasons")
+  screening.commonest_reason(reason => rejections.count(found => found == reason))
 }
 
 fn reject_all_beams(height_m: Height, reason: Reason) -> Level {

@@ -17,8 +17,13 @@ pub type Reason =
   | impossible_speed
   | spike
   | beams_disagree
+  | too_few_pings  // only in a summary
 
 pub Reason is Json
+
+pub fn commonest_reason(count: fn(Reason) -> Int) -> Reason {
+  Reason.all.min_by(reason => -count(reason)) else panic("there are reasons")
+}
 
 pub data Sample { speed_m_s: F64, echo: F64 }
 pub type Reading = good(Sample) | rejected(Reason)

@@ -25,6 +25,16 @@ pub fn Velocity.horizontal_speed(self) -> Speed {
   round_speed(F64(@east_m_s).hypot(F64(@north_m_s)))
 }
 
+pub type Direction = Decimal(1)
+
+// Returns where the flow is going, clockwise from north, unless it has no horizontal part.
+pub fn Velocity.toward_deg(self) -> Direction? {
+  if @east_m_s == 0 and @north_m_s == 0 { return none }
+  degrees = F64(@east_m_s).atan2(F64(@north_m_s)).to_degrees()
+  rounded = Direction.from_float(degrees, :half_even) else panic("an angle is from -180 to 180")
+  Direction.units(rounded.units.floor_mod(3600))
+}
+
 // Returns the flow that fits three beams exactly, or four by least squares. The beams must not lie
 // in one plane.
 pub fn fit_unrounded(beams: [BeamSpeed]) -> Vector {

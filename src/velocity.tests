@@ -47,3 +47,14 @@ test "the horizontal speed is the nearest millimetre a second to the true one" (
   square = east_m_s.units.pow(2) + north_m_s.units.pow(2)
   expect max(2 * speed - 1, 0).pow(2) <= 4 * square < (2 * speed + 1).pow(2) and speed >= 0
 }
+
+fn toward(east_m_s: Speed, north_m_s: Speed) -> Direction? {
+  Velocity { east_m_s, north_m_s, up_m_s: 1 }.toward_deg()
+}
+
+test "a direction is clockwise from north, and under 360" {
+  expect [toward(0, 1), toward(1, 0), toward(0, -1), toward(-1, 0)] == [0, 90, 180, 270]
+  expect [toward(3, -4), toward(-0.001, -2), toward(-0.002, 2)] == [143.1, 180, 359.9]
+  expect toward(-0.001, 2) == 0
+  expect toward(0, 0) is none
+}
