@@ -5,6 +5,7 @@ import ./geometry { Attitude, Instrument, Vector, by_beam }
 import ./heights { Height }
 import ./layer { Current, Layer }
 import ./ping { Ping }
+import ./power
 import ./screening { Jump, Reading, Reason, Sample, Thresholds }
 import ./velocity { BeamSpeed, Velocity }
 
@@ -40,13 +41,16 @@ pub Level is Layer {
     claim result?.velocity == @velocity()
     claim if result is some(given) {
       given.speed_m_s == given.velocity.horizontal_speed()
+        and given.cubed_speed == power.cube(given.speed_m_s)
         and given.has_three_beams == (@flow is :three_beams(_))
     }
 
     velocity = try @velocity()
+    speed_m_s = velocity.horizontal_speed()
     Current {
       velocity,
-      speed_m_s: velocity.horizontal_speed(),
+      speed_m_s,
+      cubed_speed: power.cube(speed_m_s),
       has_three_beams: @flow is :three_beams(_),
     }
   }

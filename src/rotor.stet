@@ -4,6 +4,7 @@ import json { Json }
 import math { pi }
 import ./heights { Height, Heights, Length }
 import ./layer { Current, Layer }
+import ./power { Cube }
 import ./velocity { MetresPerSecond, Speed }
 
 pub data Rotor { hub_height_m: Height, diameter_m: Length }
@@ -279,6 +280,21 @@ pub fn Rotor.average(self, layers: [any Layer], step_m: Length) -> Average {
     heights_used: bands.size,
     three_beam_heights,
   })
+}
+
+// Returns the even speed that would carry as much power through the measured part of the disc.
+// There has to be one.
+pub fn Rotor.power_speed(self, layers: [any Layer], step_m: Length) -> Speed {
+  var cubes: Cube = 0, measured_area = 0
+  for layer in layers {
+    if not @overlaps(layer.height(), step_m) { continue }
+    current = layer.current() else continue
+    area = @area_at(layer.height(), step_m)
+    cubes += current.cubed_speed * area
+    measured_area += area
+  }
+
+  power.root_of_mean(cubes, measured_area)
 }
 
 proof fn terms_sum_as_bands(terms: [Term], bands: [Band], part: fn(Current) -> Speed) {

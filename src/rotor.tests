@@ -8,14 +8,13 @@ fn eastward(east_m_s: Speed) -> Flow { :four_beams(Velocity { east_m_s, north_m_
 
 // The levels are a metre apart from 7.5 m up, so the second to the fifth cover the disc. They hold
 // 0.1955, 0.3045, 0.3045 and 0.1955 of it.
-fn average(flows: [Flow; 6]) -> Average {
-  rotor.average(
-    List.filled_by(6, at => {
-      Level { height_m: heights.Metres(at) + 7.5, flow: flows[at], beam_rejections: [none; 4] }
-    }),
-    1,
-  )
+fn stacked(flows: [Flow; 6]) -> List<Level> {
+  List.filled_by(6, at => {
+    Level { height_m: heights.Metres(at) + 7.5, flow: flows[at], beam_rejections: [none; 4] }
+  })
 }
+
+fn average(flows: [Flow; 6]) -> Average { rotor.average(stacked(flows), 1) }
 
 fn mean(flows: [Flow; 6]) -> Mean {
   :averaged(found) = average(flows) else panic("there's no average")
@@ -118,4 +117,10 @@ test "any rotor's bands make up its disc, and each matches a count of thin strip
 test "a rejected height isn't a zero, even among flows on both sides of zero" {
   found = mean([lost, lost, eastward(-1), eastward(3), lost, lost])
   expect (found.east_m_s, found.speed_m_s, found.coverage) == (1, 2, 0.608)
+}
+
+test "the power speed weighs cubes by area, over just the measured part of the disc" {
+  // (0.1955 × 1³ + 0.3045 × 3³) / 0.5 is 16.834, or 2.563³.
+  flows = [eastward(9), eastward(1), eastward(-3), lost, lost, eastward(9)]
+  expect rotor.power_speed(stacked(flows), 1) == 2.563
 }

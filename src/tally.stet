@@ -3,6 +3,7 @@ import json { Json }
 import ./heights { Height }
 import ./layer { Current, Layer }
 import ./levels { Level, Rejection }
+import ./power { Cube }
 import ./screening { Reason }
 import ./velocity { Direction, MetresPerSecond, Speed, Velocity }
 
@@ -16,9 +17,13 @@ pub data MeanFlow {
   speed_m_s: Speed,  // of the horizontal speeds, which don't cancel when the tide turns
   toward_deg: Direction?,
   turbulence: Ratio?,
+  cubed_speed: Cube = 0,  // only for the rotor's power speed
 }
 
-pub MeanFlow is Json { writes_null = true }
+pub MeanFlow is Json {
+  writes_null = true
+  skip cubed_speed
+}
 
 pub type Outcome = averaged(MeanFlow) | rejected(Rejection)
 pub Outcome is Json { tag = :member("status") }
@@ -26,6 +31,24 @@ pub Outcome is Json { tag = :member("status") }
 // One height of a summary.
 pub data Row { height_m: Height, flow: Outcome, good_pings: Int, three_beam_pings: Int }
 pub Row is Json
+
+pub Row is Layer {
+  fn height(self) -> Height { @height_m }
+
+  fn current(self) -> Current? {
+    :averaged(flow) = @flow else return none
+    Current {
+      velocity: Velocity {
+        east_m_s: flow.east_m_s,
+        north_m_s: flow.north_m_s,
+        up_m_s: flow.up_m_s,
+      },
+      speed_m_s: flow.speed_m_s,
+      cubed_speed: flow.cubed_speed,
+      has_three_beams: @three_beam_pings > 0,
+    }
+  }
+}
 
 // The totals are of just the good pings, in whole mm/s, so they're exact.
 pub type Tally {
@@ -37,6 +60,7 @@ pub type Tally {
   up: Int = 0,
   speeds: Int = 0,
   squared_speeds: i128 = 0,
+  cubed_speeds: Cube = 0,
   rejections: [Int; Reason.all.size] = [0; Reason.all.size],
 }
 
@@ -53,6 +77,7 @@ pub fn Tally.add(edit self, level: Level) {
   @up += current.velocity.up_m_s.units
   @speeds += speed
   @squared_speeds += speed * speed
+  @cubed_speeds += current.cubed_speed
 }
 
 fn mean(total: Int, count: Int) -> Speed { MetresPerSecond.units(total).div(count, :half_even) }
@@ -84,6 +109,7 @@ fn Tally.mean_flow(self) -> MeanFlow {
     } else {
       turbulence(@good_pings, @speeds, @squared_speeds)
     },
+    cubed_speed: @cubed_speeds.div_round(@good_pings, :half_even) else panic("a ping was good"),
   }
 }
 

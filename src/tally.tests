@@ -35,6 +35,7 @@ test "a height is averaged over just its good pings" {
       speed_m_s: 3,
       toward_deg: 135,
       turbulence: 0.667,
+      cubed_speed: (power.cube(5) + power.cube(1)) / 2,
     }),
     good_pings: 2,
     three_beam_pings: 1,
