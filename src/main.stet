@@ -1,41 +1,81 @@
-// straighten --setup SETUP [PINGS]
+// straighten --setup SETUP [--period SECONDS [--min-good PERCENT]] [PINGS]
 //
-// Reads a ping from each line, and writes its profile before it waits for the next.
+// Reads a ping from each line, and writes its profile before it waits for the next. With --period,
+// it writes each period's summary instead, as soon as that period ends.
 import cli
 import io
 import json
-import ./ping
+import ./period { InvalidTime, Period }
+import ./ping { Ping }
 import ./profile
 import ./setup { Setup }
+import ./summary { Summarizer, Summary }
+import ./tally { Percent }
 
 // Turns a seabed current meter's beam readings into east, north and vertical flow by height.
 data Options {
   setup: cli.File,         // a JSON file with the instrument's geometry and what to report
+  period: Period?,         // write a summary of each period this long, in place of profiles
+  min_good: Percent?,      // the share of a summary's pings that a height needs, by default 50
   pings: cli.FileOrDash?,  // a file with a ping in JSON on each line, or else standard input
+} where min_good is none or period is not none, "--min-good needs --period"
+
+Options is cli.Cli {
+  setup as "-s --setup SETUP"
+  period as "--period SECONDS"
+  min_good as "--min-good PERCENT"
+  pings as "PINGS"
 }
 
-Options is cli.Cli { setup as "-s --setup SETUP", pings as "PINGS" }
+const default_min_good = 50
 
-data OutputLost { cause: io.Error }
+data OutputLost { what: LogLine, cause: io.Error }
 
-// Prints each line's profile, and returns whether every line was a ping. One damaged line shouldn't
-// cost the rest of a deployment, so it's reported and skipped.
-fn filter(take input: io.Reader, chosen: Setup) -> Bool {
+// Handles each line's ping, and returns whether every line was one. One damaged line shouldn't cost
+// the rest of a deployment, so it's reported and skipped.
+fn each_ping(take input: io.Reader, handle: fn(Ping) fails InvalidTime | OutputLost) -> Bool {
   var line_number = 0, all_read = true
   input.each_line(line => {
     line_number += 1
     if line.trim().is_empty() { return }
-    parsed = ping.parse(line) catch e {
+    handle(ping.parse(line)) catch e {
+      if e is OutputLost(lost) { fail lost }
       Log.line("straighten: skipped line {line_number}: {e}")
       all_read = false
-      return
     }
-
-    output = json.encode(profile.straighten(parsed, chosen)) + "\n"
-    io.write_stdout(output) catch cause { fail OutputLost { cause } }
   })
 
   all_read
+}
+
+fn write_profiles(take input: io.Reader, chosen: Setup) -> Bool {
+  each_ping(input, parsed => {
+    output = json.encode(profile.straighten(parsed, chosen)) + "\n"
+    io.write_stdout(output) catch cause { fail OutputLost { what: "profile", cause } }
+  })
+}
+
+fn write_summary(ended: Summary?) {
+  output = json.encode(ended else return) + "\n"
+  io.write_stdout(output) catch cause { fail OutputLost { what: "summary", cause } }
+}
+
+fn write_summaries(take input: io.Reader, take summarizer: Summarizer) -> Bool {
+  all_read = each_ping(input, parsed => {
+    write_summary(summarizer.add(period.parse_time(parsed.time), parsed))
+  }) catch io.Error(unread) {
+    write_summary(summarizer.finish())  // The pings that were read still count.
+    fail unread
+  }
+
+  write_summary(summarizer.finish())
+  all_read
+}
+
+fn filter(options: Options, chosen: Setup) -> Bool {
+  input = io.reader_or_stdin(options.pings?.path())
+  length = options.period else return write_profiles(input, chosen)
+  write_summaries(input, Summarizer(chosen, length, options.min_good else default_min_good))
 }
 
 fn main() -> u8 {
@@ -44,11 +84,11 @@ fn main() -> u8 {
     return io.report(2, "straighten: can't use the setup: {e}")
   }
 
-  all_read = filter(io.reader_or_stdin(options.pings?.path()), chosen) catch e {
+  all_read = filter(options, chosen) catch e {
     return match e {
       io.Error(unread) => io.report(2, "straighten: {unread}")
       OutputLost(lost) if lost.cause.reason is :closed => 141  // quietly, as after `| head`
-      OutputLost(lost) => io.report(101, "straighten: couldn't write a profile: {lost.cause}")
+      OutputLost(lost) => io.report(101, "straighten: couldn't write a {lost.what}: {lost.cause}")
     }
   }
 

@@ -1,4 +1,5 @@
 // These tests run the real main on a simulated machine.
+import system { FakeStdin, FakeStdout }
 import server/scenarios { CommandResult, becomes_true, run_command, start_command, write_file }
 
 const setup_text = `{"instrument":{"height_m":0.5,"first_cell_m":1.5,"cell_size_m":1,"beams":[`
@@ -337,4 +338,252 @@ test "a depth or tilt limit that's out of its range is refused by name" with sce
       stderr: "straighten: can't use the setup: \"screening.{field}\": must be {range}\n",
     }
   })
+}
+
+// The tests of summaries use that site too.
+fn summarize(options: Str, pings: [Text]) -> CommandResult {
+  run_command("--setup site {options}", input: pings.join(""))
+}
+
+fn with_site(site: Str = site_text, scene: fn()) {
+  with_tool(() => {
+    write_file("site", site)
+    scene()
+  })
+}
+
+fn clear(speeds: Str) -> Text { cell_text(speeds, "60,60,60,60") }
+fn faint(speeds: Str) -> Text { cell_text(speeds, "40,40,40,40") }
+fn at_time(time: Str, line: Str) -> Text { line.replace("noon", time) }
+
+fn today(clock: Str, cells: [Text], pitch_deg: F64 = 0.0, depth_m: F64 = 20.0) -> Text {
+  at_time("2027-01-08T{clock}Z", ping_text(cells, pitch_deg, depth_m: depth_m))
+}
+
+fn even_ping(time: Str, speeds: Str) -> Text {
+  at_time(time, ping_text(four(clear(speeds)), depth_m: 20.0))
+}
+
+fn mean_text(east: Str, north: Str, speed: Str, toward: Str) -> Text {
+  "\"averaged\",\"east_m_s\":{east},\"north_m_s\":{north},\"up_m_s\":0.000,"
+    + "\"speed_m_s\":{speed},\"toward_deg\":{toward}"
+}
+
+fn due_north(speed: Str) -> Text { mean_text("0.000", speed, speed, "0.0") }
+
+fn disc_text(
+  mean: Str,
+  power: Str,
+  coverage: Str = "1.000",
+  used: Int = 3,
+  marked: Int = 0,
+) -> Text {
+  "{mean},\"power_speed_m_s\":{power},\"coverage\":{coverage},"
+    + "\"heights_used\":{used},\"three_beam_heights\":{marked}"
+}
+
+fn row_text(flow: Str, good: Int, marked: Int) -> Text {
+  "\"flow\":\{\"status\":{flow}},\"good_pings\":{good},\"three_beam_pings\":{marked}"
+}
+
+fn mean_row(mean: Str, turbulence: Str, good: Int, marked: Int = 0) -> Text {
+  row_text("{mean},\"turbulence\":{turbulence}", good, marked)
+}
+
+fn rejected_row(reason: Str, good: Int = 0, marked: Int = 0) -> Text {
+  row_text("\"rejected\",\"reason\":\"{reason}\"", good, marked)
+}
+
+fn summary_text(start: Str, pings: Int, rotor: Str, low: Str, middle: Str, high: Str) -> Text {
+  profile_text(rotor, low, middle, high)
+    .replace(`"time":"noon"`, "\"start\":\"{start}\",\"pings\":{pings}")
+}
+
+fn even_summary(start: Str, pings: Int, mean: Str, power: Str, turbulence: Str = "null") -> Text {
+  row = mean_row(mean, turbulence, pings)
+  summary_text(start, pings, disc_text(mean, power), row, row, row)
+}
+
+test "each period with pings gives a summary" with scenarios {
+  with_site(scene: () => {
+    expect summarize("--period 600", [
+      even_ping("2027-01-08T12:00:00Z", "0.5,0,-0.5,0"),
+      even_ping("2027-01-08T12:09:59.999Z", "1.5,0,-1.5,0"),
+      even_ping("2027-01-08T12:10:00Z", "-2,1.5,2,-1.5"),
+      even_ping("2027-01-08T13:04:00Z", "1,0,-1,0"),
+      even_ping("2027-01-08T13:04:00Z", "1.5005,0,-1.5005,0"),
+    ])
+      == CommandResult {
+        stdout: even_summary("2027-01-08T12:00:00Z", 2, due_north("2.000"), "2.410", "0.500")
+          + even_summary(
+            "2027-01-08T12:10:00Z",
+            1,
+            mean_text("3.000", "-4.000", "5.000", "143.1"),
+            "5.000",
+          )
+          + even_summary("2027-01-08T13:00:00Z", 2, due_north("2.500"), "2.597", "0.200"),
+      }
+
+    expect summarize("--period 600", []) == CommandResult {}
+  })
+}
+
+test "a turning tide and slack water have no direction" with scenarios {
+  turning = mean_text("0.000", "0.000", "2.000", "null")
+  slack = mean_text("0.000", "0.000", "0.000", "null")
+  nearly_north = mean_text("-0.001", "2.000", "2.000", "0.0")
+  veering = mean_text("-1.000", "-1.000", "2.000", "225.0")
+  with_site(scene: () => {
+    expect summarize("--period 60", [
+      even_ping("2027-01-08T12:00:10Z", "1,0,-1,0"),
+      even_ping("2027-01-08T12:00:20Z", "-1,0,1,0"),
+      even_ping("2027-01-08T12:01:00Z", "0,0,0,0"),
+      even_ping("2027-01-08T12:01:01Z", "0,0,0,0"),
+      even_ping("2027-01-08T12:02:00Z", "1,-0.0005,-1,0.0005"),
+      even_ping("2027-01-08T12:03:00Z", "0,-1,0,1"),
+      even_ping("2027-01-08T12:03:01Z", "-1,0,1,0"),
+    ])
+      == CommandResult {
+        stdout: even_summary("2027-01-08T12:00:00Z", 2, turning, "2.000", "0.000")
+          + even_summary("2027-01-08T12:01:00Z", 2, slack, "0.000")
+          + even_summary("2027-01-08T12:02:00Z", 1, nearly_north, "2.000")
+          + even_summary("2027-01-08T12:03:00Z", 2, veering, "2.000", "0.000"),
+      }
+  })
+}
+
+// They flow north at 1, 2, 3 and 4 m/s. All are good at 2 m, the first two at 4 m and the first at
+// 6 m.
+fn patchy_pings() -> List<Text> {
+  (one, two, three, fast) = ("0.5,0,-0.5,0", "1,0,-1,0", "1.5,0,-1.5,0", "2,0,-2,0")
+  [
+    today("12:00:00", [clear("0.5,null,-0.5,0"), clear(one), clear("0.5,0,-0.5,null"), clear(one)]),
+    today("12:01:00", [clear(two), clear(two), faint(two), clear(two)]),
+    today("12:02:00", [clear(three), clear("null,null,-1.5,0"), faint(three), clear(three)]),
+    today("12:03:00", [clear(fast), faint(fast), faint(fast), clear(fast)]),
+  ]
+}
+
+const patchy_low = mean_row(due_north("2.500"), "0.447", 4, 1)
+const patchy_middle = mean_row(due_north("1.500"), "0.333", 2)
+
+test "by default, a height needs half of the pings" with scenarios {
+  with_site(scene: () => {
+    expect summarize("--period 600", patchy_pings()) == CommandResult {
+      stdout: summary_text(
+        "2027-01-08T12:00:00Z",
+        4,
+        disc_text(due_north("1.743"), "2.117", "0.804", 2, 1),
+        patchy_low,
+        patchy_middle,
+        rejected_row("too_few_pings", 1, 1),
+      ),
+    }
+  })
+}
+
+test "with --min-good 0, a height needs one ping, and tilted pings still count" with scenarios {
+  slow = "0.5,0,-0.5,0"
+  pings = patchy_pings() + [
+    today("12:04:00", four(clear(slow)), pitch_deg: 40.0),
+    today("12:10:00", [faint(slow), faint(slow), faint(slow), clear(slow)]),
+    today("12:11:00", [faint(slow), clear("null,null,-0.5,0"), clear(slow), clear(slow)], 0.0, 5.5),
+    today("12:12:00", four(clear(slow)), pitch_deg: 40.0),
+  ]
+  first = summary_text(
+    "2027-01-08T12:00:00Z",
+    5,
+    disc_text(due_north("1.598"), "1.985", marked: 2),
+    patchy_low,
+    patchy_middle,
+    mean_row(due_north("1.000"), "null", 1, 1),
+  )
+  tilted = rejected_row("too_tilted")
+  second =
+    summary_text("2027-01-08T12:10:00Z", 3, no_data, rejected_row("weak_echo"), tilted, tilted)
+  with_site(site_with(`"max_tilt_deg":15`), () => {
+    expect summarize("--period 600 --min-good 0", pings) == CommandResult { stdout: first + second }
+  })
+}
+
+test "a line without a real time is skipped, and doesn't end its period" with scenarios {
+  message = `"time": must be a real date and time like 2027-01-08T12:00:00Z`
+  eastward = mean_text("2.000", "0.000", "2.000", "90.0")
+  with_site(scene: () => {
+    expect summarize("--period 3600", [
+      even_ping("2026-12-31T20:30:00-04:00", "0,0.5,0,-0.5"),
+      even_ping("noon", "0,2.5,0,-2.5"),
+      even_ping("2027-02-29T00:00:00Z", "0,2.5,0,-2.5"),
+      even_ping("2027-01-01T00:20:00", "0,2.5,0,-2.5"),
+      even_ping("2027-01-01T00:10:00.25Z", "0,1,0,-1"),
+      even_ping("2027-01-01T06:15:00+05:30", "0,1.5,0,-1.5"),
+    ])
+      == CommandResult {
+        exit_code: 1,
+        stdout: even_summary("2027-01-01T00:00:00Z", 3, eastward, "2.289", "0.408"),
+        stderr: [2, 3, 4].map(line => "straighten: skipped line {line}: {message}\n").join(""),
+      }
+  })
+}
+
+test "a clock's glitch splits a period, and loses nothing" with scenarios {
+  with_site(scene: () => {
+    expect summarize("--period 600", [
+      even_ping("2027-01-08T12:00:00Z", "0.5,0,-0.5,0"),
+      even_ping("2000-01-01T00:00:07Z", "1,0,-1,0"),
+      even_ping("2027-01-08T12:00:02Z", "1.5,0,-1.5,0"),
+    ])
+      == CommandResult {
+        stdout: even_summary("2027-01-08T12:00:00Z", 1, due_north("1.000"), "1.000")
+          + even_summary("2000-01-01T00:00:00Z", 1, due_north("2.000"), "2.000")
+          + even_summary("2027-01-08T12:00:00Z", 1, due_north("3.000"), "3.000"),
+      }
+  })
+}
+
+const noon_ping = even_ping("2027-01-08T12:00:00Z", "0.5,0,-0.5,0")
+const noon_summary = even_summary("2027-01-08T12:00:00Z", 1, due_north("1.000"), "1.000")
+
+test "a summary comes out as soon as another period's ping arrives" with scenarios {
+  with_site(scene: () => {
+    process = start_command("-s site --period 1 --min-good 100")
+    process.type_text(noon_ping)
+    expect not becomes_true(1s, () => process.stdout() != "")
+    process.type_text(noon_ping.replace(":00Z", ":01Z"))
+    expect becomes_true(1s, () => process.stdout() == noon_summary)
+    process.close_input()
+    expect process.wait_for_exit(1s) == 0
+  })
+}
+
+test "a wrong --period or --min-good is refused by name" with scenarios {
+  (options, name) = each(
+    ("--period 7", "--period"),
+    ("--period 0", "--period"),
+    ("--period -600", "--period"),
+    ("--period 172800", "--period"),
+    ("--period 1.5", "--period"),
+    ("--period 10m", "--period"),
+    ("--period 99999999999999999999", "--period"),
+    ("--period", "--period"),
+    ("--min-good 50", "--min-good"),
+    ("--period 600 --min-good -1", "--min-good"),
+    ("--period 600 --min-good 101", "--min-good"),
+    ("--period 600 --min-good 50.5", "--min-good"),
+  )
+  with_site(scene: () => {
+    refused = summarize(options, [noon_ping])
+    expect refused.exit_code == 2 and refused.stdout == ""
+    expect refused.stderr.lines()[0].contains(name)
+  })
+}
+
+test "the pings before a failed read still get their summary"
+    with Stdin = FakeStdin.new(noon_ping), Stdout = FakeStdout.new() {
+  var input = io.stdin()
+  _ = input.fill(noon_ping.size)
+  Stdin.read_into.answer_next(:failed(:denied))
+  summarizer = Summarizer(setup.parse(site_text), 600, 50)
+  expect write_summaries(input, summarizer) fails io.Error { reason: :denied, .. }
+  expect Stdout.out == noon_summary.bytes
 }
