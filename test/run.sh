@@ -23,6 +23,9 @@ example=$(dirname "$0")/../example
 expect_exit 0 "$PROGRAM" --setup "$example/setup.json" "$example/pings.jsonl"
 diff "$example/profiles.jsonl" out
 
+expect_exit 0 "$PROGRAM" --setup "$example/setup.json" --period 600 "$example/flood.jsonl"
+diff "$example/summaries.jsonl" out
+
 # A recording that was cut off keeps the profiles before the cut.
 { cat "$example/pings.jsonl"; head -c 200 "$example/pings.jsonl"; } > cut
 expect_exit 1 "$PROGRAM" --setup "$example/setup.json" < cut
@@ -30,7 +33,7 @@ diff "$example/profiles.jsonl" out
 expect_text err 'skipped line 2'
 
 onto_full_disk() {
-  timeout 20 "$PROGRAM" --setup "$example/setup.json" > /dev/full
+  timeout 20 "$PROGRAM" --setup "$example/setup.json" "$@" > /dev/full
 }
 
 # Lost output is reported whether or not a line was skipped, and without waiting for a feed to end.
@@ -41,6 +44,10 @@ for pings in "$example/pings.jsonl" damaged cut; do
 done
 
 yes "$(cat "$example/pings.jsonl")" | expect_exit 101 onto_full_disk
+
+expect_exit 101 onto_full_disk --period 600 < "$example/flood.jsonl"
+expect_text err "couldn't write a summary"
+yes "$(cat "$example/flood.jsonl")" | expect_exit 101 onto_full_disk --period 60
 
 expect_exit 2 "$PROGRAM" --setup missing
 expect_text err 'no such file or folder'
