@@ -22,6 +22,10 @@ pub type Reason =
 pub Reason is Json
 
 pub fn commonest_reason(count: fn(Reason) -> Int) -> Reason {
+  claim every other: Reason {
+    count(other) < count(result) or count(other) == count(result) and Int(result) <= Int(other)
+  }
+
   Reason.all.min_by(reason => -count(reason)) else panic("there are reasons")
 }
 

@@ -62,13 +62,48 @@ pub type Tally {
   squared_speeds: i128 = 0,
   cubed_speeds: Cube = 0,
   rejections: [Int; Reason.all.size] = [0; Reason.all.size],
+  // The pings so far, which only proofs keep.
+  pub readonly good: ProofOnly<List<Current>> = proof_only([]),
+  pub readonly lost: ProofOnly<List<Reason>> = proof_only([]),
+}
+  claim @good_pings == @good.size
+  claim @three_beam_pings == @good.count(one => one.has_three_beams)
+  claim @east == @good.sum(one => one.velocity.east_m_s.units)
+  claim @north == @good.sum(one => one.velocity.north_m_s.units)
+  claim @up == @good.sum(one => one.velocity.up_m_s.units)
+  claim @speeds == @good.sum(one => one.speed_m_s.units)
+  claim @squared_speeds == @good.sum(one => one.speed_m_s.units * one.speed_m_s.units)
+  claim @cubed_speeds == @good.sum(one => one.cubed_speed)
+  claim @rejections.sum() == @lost.size
+  claim every reason: Reason {
+    @rejections[Int(reason)] == @lost.count(one => one == reason)
+  }
+
+pub fn Tally.new(height_m: Height) -> Tally {
+  claim result.height_m == height_m and result.good.is_empty() and result.lost.is_empty()
+
+  Tally { height_m }
 }
 
-pub fn Tally.new(height_m: Height) -> Tally { Tally { height_m } }
+// A tally has one more ping than it had, among either the good ones or the lost ones.
+pub spec fn Tally.adds_to(self, before: Tally, level: Level) -> Bool {
+  @height_m == before.height_m and match level.flow {
+    :rejected(why) => @good == before.good and @lost == before.lost + [why.reason]
+    else =>
+      level.current() is some(current) and @good == before.good + [current] and @lost == before.lost
+  }
+}
 
 pub fn Tally.add(edit self, level: Level) {
-  if level.flow is :rejected(why) { @rejections[Int(why.reason)] += 1 }
+  claim @adds_to(old self, level)
+
+  if level.flow is :rejected(why) {
+    @rejections[Int(why.reason)] += 1
+    @lost = proof_only(@lost + [why.reason])
+  }
+
   current = level.current() else return
+  @good = proof_only(@good + [current])
   speed = current.speed_m_s.units
   @good_pings += 1
   if current.has_three_beams { @three_beam_pings += 1 }
@@ -90,7 +125,53 @@ fn turbulence(count: Int, speeds: Int, squared_speeds: i128) -> Ratio {
   Ratio.units(thousandths.to_int() else panic("the mean isn't zero"))
 }
 
+// Whether a mean is a total over a count, to the nearest whole number, with a tie going to even.
+spec fn is_mean(mean: Int, total: Int, count: Int) -> Bool {
+  error = 2 * (mean * count - total)
+  -count <= error <= count and (if error.abs() == count { mean % 2 == 0 })
+}
+
+// Every figure is made from these pings and their count, and from nothing else.
+spec fn MeanFlow.averages(self, good: [Current]) -> Bool {
+  speeds = good.sum(one => one.speed_m_s.units)
+  squares = good.sum(one => one.speed_m_s.units * one.speed_m_s.units)
+  is_mean(@east_m_s.units, good.sum(one => one.velocity.east_m_s.units), good.size)
+    and is_mean(@north_m_s.units, good.sum(one => one.velocity.north_m_s.units), good.size)
+    and is_mean(@up_m_s.units, good.sum(one => one.velocity.up_m_s.units), good.size)
+    and is_mean(@speed_m_s.units, speeds, good.size)
+    and is_mean(@cubed_speed, good.sum(one => one.cubed_speed), good.size)
+    and @toward_deg
+      == Velocity { east_m_s: @east_m_s, north_m_s: @north_m_s, up_m_s: @up_m_s }.toward_deg()
+    and if good.size == 1 or @speed_m_s == 0 {
+      @turbulence is none
+    } else {
+      @turbulence == turbulence(good.size, speeds, squares)
+    }
+}
+
+spec fn is_commonest(reason: Reason, lost: [Reason]) -> Bool {
+  every other: Reason {
+    lead = lost.count(one => one == reason) - lost.count(one => one == other)
+    lead > 0 or lead == 0 and Int(reason) <= Int(other)
+  }
+}
+
+pub spec fn Row.sums_up(self, tally: Tally, min_good: Percent) -> Bool {
+  pings = tally.good.size + tally.lost.size
+  has_enough = tally.good.size > 0 and tally.good.size * 100 >= min_good * pings
+  @height_m == tally.height_m
+    and @good_pings == tally.good.size
+    and @three_beam_pings == tally.good.count(one => one.has_three_beams)
+    and match @flow {
+      :averaged(flow) => has_enough and flow.averages(tally.good)
+      :rejected(why) if tally.good.is_empty() => is_commonest(why.reason, tally.lost)
+      :rejected(why) => not has_enough and why.reason == :too_few_pings
+    }
+}
+
 fn Tally.mean_flow(self) -> MeanFlow {
+  claim result.averages(@good)
+
   velocity = Velocity {
     east_m_s: mean(@east, @good_pings),
     north_m_s: mean(@north, @good_pings),
@@ -114,6 +195,15 @@ fn Tally.mean_flow(self) -> MeanFlow {
 }
 
 pub fn Tally.row(self, min_good: Percent) -> Row {
+  claim result.sums_up(self, min_good)
+
+  // A lost ping that counted as zero would drag a steady current's mean down.
+  claim every least: Speed {
+    if result.flow is :averaged(flow) and @good.all(one => one.speed_m_s >= least) {
+      flow.speed_m_s >= least
+    }
+  }
+
   pings = @good_pings + @rejections.sum()
   flow: Outcome = if @good_pings == 0 {
     :rejected(Rejection { reason: screening.commonest_reason(reason => @rejections[Int(reason)]) })

@@ -29,6 +29,9 @@ pub type Direction = Decimal(1)
 
 // Returns where the flow is going, clockwise from north, unless it has no horizontal part.
 pub fn Velocity.toward_deg(self) -> Direction? {
+  claim (result is none) == (@east_m_s == 0 and @north_m_s == 0)
+  claim if result is some(degrees) { 0 <= degrees < 360 }
+
   if @east_m_s == 0 and @north_m_s == 0 { return none }
   degrees = F64(@east_m_s).atan2(F64(@north_m_s)).to_degrees()
   rounded = Direction.from_float(degrees, :half_even) else panic("an angle is from -180 to 180")
