@@ -282,11 +282,22 @@ pub fn Rotor.average(self, layers: [any Layer], step_m: Length) -> Average {
   })
 }
 
+// A rejected height is in neither the total of the cubes nor the area that it's divided by.
+pub spec fn Rotor.is_power_speed(self, speed: Speed, layers: [any Layer], step_m: Length) -> Bool {
+  cubes = @measured_sum(layers, step_m, flow => flow.cubed_speed)
+  power.is_root(speed, cubes, @measured_sum(layers, step_m, _ => 1))
+}
+
 // Returns the even speed that would carry as much power through the measured part of the disc.
 // There has to be one.
 pub fn Rotor.power_speed(self, layers: [any Layer], step_m: Length) -> Speed {
+  claim @is_power_speed(result, layers, step_m)
+
   var cubes: Cube = 0, measured_area = 0
-  for layer in layers {
+  for at, layer in layers {
+    invariant cubes == @measured_sum(layers[..at], step_m, flow => flow.cubed_speed)
+    invariant measured_area == @measured_sum(layers[..at], step_m, _ => 1)
+
     if not @overlaps(layer.height(), step_m) { continue }
     current = layer.current() else continue
     area = @area_at(layer.height(), step_m)

@@ -4,7 +4,7 @@ import time { Timestamp }
 import ./levels { Level }
 import ./period { Period, Second }
 import ./ping { Ping }
-import ./rotor { Share }
+import ./rotor { Mean, Share }
 import ./setup { Setup }
 import ./tally { Percent, Row, Tally }
 import ./velocity { Direction, Speed, Velocity }
@@ -29,7 +29,32 @@ pub RotorAverage is Json { tag = :member("status") }
 pub data Summary { start: Timestamp, pings: Int, rotor: RotorAverage, heights: List<Row> }
 pub Summary is Json
 
+// It meets all that's claimed of a profile's rotor, and has the right direction and power speed.
+spec fn RotorAverage.averages(self, rows: [Row], setup: Setup) -> Bool {
+  step_m = setup.heights.step_m
+  :averaged(disc) = self else return setup.rotor.is_fair_average(:no_data, rows, step_m)
+  velocity = Velocity { east_m_s: disc.east_m_s, north_m_s: disc.north_m_s, up_m_s: disc.up_m_s }
+  mean = Mean {
+    east_m_s: disc.east_m_s,
+    north_m_s: disc.north_m_s,
+    up_m_s: disc.up_m_s,
+    speed_m_s: disc.speed_m_s,
+    coverage: disc.coverage,
+    heights_used: disc.heights_used,
+    three_beam_heights: disc.three_beam_heights,
+  }
+
+  setup.rotor.is_fair_average(:averaged(mean), rows, step_m)
+    and setup.rotor.has_weighted_means(mean, rows, step_m)
+    and setup.rotor.has_true_coverage(mean, rows, step_m)
+    and disc.three_beam_heights == setup.rotor.count_three_beams(rows, step_m)
+    and setup.rotor.is_power_speed(disc.power_speed_m_s, rows, step_m)
+    and disc.toward_deg == velocity.toward_deg()
+}
+
 fn average_rotor(rows: [Row], setup: Setup) -> RotorAverage {
+  claim result.averages(rows, setup)
+
   :averaged(mean) = setup.rotor.average(rows, setup.heights.step_m) else return :no_data
   velocity = Velocity { east_m_s: mean.east_m_s, north_m_s: mean.north_m_s, up_m_s: mean.up_m_s }
   :averaged(RotorMean {

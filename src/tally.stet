@@ -36,6 +36,18 @@ pub Row is Layer {
   fn height(self) -> Height { @height_m }
 
   fn current(self) -> Current? {
+    claim match (@flow, result) {
+      (:averaged(flow), some(given)) => (
+        given.velocity.east_m_s,
+        given.velocity.north_m_s,
+        given.velocity.up_m_s,
+      ) == (flow.east_m_s, flow.north_m_s, flow.up_m_s)
+        and (given.speed_m_s, given.cubed_speed) == (flow.speed_m_s, flow.cubed_speed)
+        and given.has_three_beams == (@three_beam_pings > 0)
+      (:rejected(_), none) => true
+      else => false
+    }
+
     :averaged(flow) = @flow else return none
     Current {
       velocity: Velocity {
