@@ -32,6 +32,11 @@ pub fn parse_time(text: Str) -> Second {
 }
 
 // Returns the start of the period that holds a second.
-pub fn start_of(second: Second, period: Period) -> Second { second - second.floor_mod(period) }
+pub fn start_of(second: Second, period: Period) -> Second {
+  claim result <= second < result + period
+  claim result.floor_mod(period) == 0
+
+  second - second.floor_mod(period)
+}
 
 pub fn timestamp(second: Second) -> Timestamp { Timestamp.of(Moment.from_seconds(second)) }

@@ -1,6 +1,5 @@
 // These tests compare summaries with a plain model, which keeps every profile and works in floats.
 import ./fixtures
-import ./heights { Heights }
 import ./levels { Rejection }
 import ./profile { Profile }
 import ./rotor { Rotor }
