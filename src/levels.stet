@@ -35,7 +35,11 @@ pub fn Level.velocity(self) -> Velocity? {
 }
 
 pub Level is Layer {
-  fn height(self) -> Height { @height_m }
+  fn height(self) -> Height {
+    claim result == @height_m
+
+    @height_m
+  }
 
   fn current(self) -> Current? {
     claim result?.velocity == @velocity()

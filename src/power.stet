@@ -30,6 +30,8 @@ pub fn root_of_mean(total: Cube, weight: Int) -> Speed {
   var low = 0, high = 10_000_000
   while low < high {
     invariant 0 <= low <= high <= 10_000_000
+
+    // The root stays between the lower boundary of low and the upper boundary of high.
     invariant cubed(low * 100 - 50) * weight <= total <= cubed(high * 100 + 50) * weight
 
     middle = (low + high) / 2

@@ -33,7 +33,11 @@ pub data Row { height_m: Height, flow: Outcome, good_pings: Int, three_beam_ping
 pub Row is Json
 
 pub Row is Layer {
-  fn height(self) -> Height { @height_m }
+  fn height(self) -> Height {
+    claim result == @height_m
+
+    @height_m
+  }
 
   fn current(self) -> Current? {
     claim match (@flow, result) {
