@@ -1,13 +1,17 @@
 # Notes
 
 ## Open questions
-None.
+- Should a lone dropout be filled from a neighbor that's rejected? The ticket for `fill_dropouts` only
+  asks that neither neighbor is a dropout. But the mean would then carry a weak echo, a fish or a reading
+  near the surface into a velocity, against rule 3. So that dropout isn't filled. Nor is one beside an
+  impossible speed, where a code of -32.768 would pass as a good speed of about -16 m/s.
 
 ## Rules that must always hold
 1. A velocity is never made from fewer than three good beams, and three good beams always give one.
 2. A velocity made from three beams is marked, and no other is.
 3. A weak echo, a fish that README.md's spike rules describe or a reading too near the surface never
-   gets into a velocity. No echo offset lets a weak echo in.
+   gets into a velocity. No echo offset lets a weak echo in, and no dropout is filled from a rejected
+   reading.
 4. A rejected reading never counts as zero in an average or any other figure, over time or across the
    rotor.
 5. Every height appears exactly once in each profile and each summary, with a value or a reason. A
@@ -17,10 +21,16 @@ None.
 8. A ping that's over the depth or tilt limit gives no velocity, and still lists every height.
 9. With `--period`, every ping that isn't skipped counts in exactly one summary, whose period holds its
    time. Memory doesn't grow with the number of pings.
+10. Nothing is filled without `fill_dropouts`. Two or more dropouts in a row in one beam are never filled,
+    and nor is one in the first or last cell.
 
 ## Other rules
 - A beam is good at a height if the cell that it crosses that height in is good. Its speed is
-  interpolated toward the next nearest cell only if that's good too. Gaps are never filled in.
+  interpolated toward the next nearest cell only if that's good too.
+- With `fill_dropouts`, a dropout between two readings that screening kept takes their mean speed, and is
+  a good reading in all of these rules. Its own echo may be weak or loud, since nothing of its own is
+  used. A dropout that isn't filled keeps its reason.
+- A `fill_dropouts` of `null` is refused, unlike a limit's.
 - Four beams are fitted by least squares. They're rejected for disagreeing only under a misfit limit.
 - A misfit, a depth or a tilt is over its limit from a millionth of a m/s, a metre or a degree above
   it, whatever the limit's size. A limit that's `null` is the same as none.
