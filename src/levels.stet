@@ -1,6 +1,7 @@
 // Finds the flow at each height. When the instrument leans, each beam crosses a height in a
 // different cell.
 import json { Json }
+import ./dropouts
 import ./geometry { Attitude, Instrument, Vector, by_beam }
 import ./heights { Height }
 import ./layer { Current, Layer }
@@ -167,7 +168,7 @@ pub spec fn Level.follows_ping(
   if screening.is_too_deep(ping, thresholds) { return @is_all_rejected(:impossible_depth) }
   if screening.is_too_tilted(ping, thresholds) { return @is_all_rejected(:too_tilted) }
   @follows_screening(
-    screening.screen(ping, instrument, thresholds),
+    dropouts.screen_and_fill(ping, instrument, thresholds),
     ping.depth_m,
     instrument,
     aim(ping, instrument),
@@ -176,7 +177,7 @@ pub spec fn Level.follows_ping(
 }
 
 // Returns what a beam read at a position that's counted in cells, from the middle of the first.
-// The cell that holds the position decides whether there's a reading, so a gap is never filled in.
+// The cell that holds the position decides whether there's a reading, so no gap is filled in here.
 // Its speed is interpolated toward the next nearest cell's, but only if that one is good too.
 fn read_beam(cells: [[Reading; 4]], beam: Int, position: F64) -> Reading {
   proved require 0 <= beam < 4
@@ -299,7 +300,7 @@ pub fn measure(
     return heights.map(height_m => reject_all_beams(height_m, reason))
   }
 
-  cells = screening.screen(ping, instrument, thresholds)
+  cells = dropouts.screen_and_fill(ping, instrument, thresholds)
   directions = aim(ping, instrument)
   heights.map(height_m => {
     measure_level(height_m, cells, ping.depth_m, instrument, directions, thresholds.max_misfit_m_s)

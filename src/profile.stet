@@ -19,8 +19,8 @@ pub fn straighten(ping: Ping, setup: Setup) -> Profile {
 
   claim every level in result.heights { level.agrees_with_beams() }
 
-  // Each height's reasons and speeds are those that screening found where the beams cross it,
-  // unless a misfit, the depth or the tilt is over its limit.
+  // Each height's reasons and speeds are those that screening and filling left where the beams
+  // cross it, unless a misfit, the depth or the tilt is over its limit.
   claim every level in result.heights {
     level.follows_ping(ping, setup.instrument, setup.screening)
   }

@@ -48,6 +48,7 @@ pub data Thresholds {
   max_misfit_m_s: Jump? = none,
   max_depth_m: DepthLimit? = none,
   max_tilt_deg: Tilt? = none,
+  fill_dropouts: Bool = false,
 }
 
 pub Thresholds is Json
