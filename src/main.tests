@@ -587,3 +587,185 @@ test "the pings before a failed read still get their summary"
   expect write_summaries(input, summarizer) fails io.Error { reason: :denied, .. }
   expect Stdout.out == noon_summary.bytes
 }
+
+// The tests of filling share a site with heights of 2, 4, 6 and 8 m, all in the rotor.
+fn filling_site(fill_dropouts: Str = "true") -> Text {
+  site_with("\"fill_dropouts\":{fill_dropouts}")
+    .replace(`"highest_m":6`, `"highest_m":8`)
+    .replace(`"hub_height_m":4,"diameter_m":4`, `"hub_height_m":5,"diameter_m":6`)
+}
+
+const usual_shear = [0.4, 0.6, 0.7, 0.8, 0.85]
+
+// The flow is 0.4 m/s to the east, and the forward beam has these speeds. Each gap is the cell and
+// the beam of a speed that's null.
+fn sheared_cells(gaps: [(Int, Int)], forward: [F64] = usual_shear) -> List<Text> {
+  List.filled_by(forward.size, at => {
+    speeds = [forward[at], 0.2, -forward[at], -0.2]
+    written = [0, 1, 2, 3].map(beam => if gaps.has((at, beam)) { "null" } else { "{speeds[beam]}" })
+    clear(written.join(","))
+  })
+}
+
+fn sheared_ping(cells: [Text]) -> Text { ping_text(cells, depth_m: 20.0) }
+
+fn flow_text(north: Str, up: Str = "0.000", east: Str = "0.400") -> Text {
+  "\"east_m_s\":{east},\"north_m_s\":{north},\"up_m_s\":{up}"
+}
+
+fn without_beam(lost: Int, flow: Str) -> Text {
+  beams = [0, 1, 2, 3].map(beam => if beam == lost { `"missing"` } else { "null" })
+  level_text("three_beams", flow, beams.join(","))
+}
+
+fn tall_profile(rotor: Str, rows: [Text; 4]) -> Text {
+  profile_text(rotor, rows[0], rows[1], "{rows[2]}},\{\"height_m\":8.000,{rows[3]}")
+}
+
+// These are what the usual shear gives when the forward beam's second cell drops out.
+const filled_2_m = four_beams(flow_text("0.854", "-0.002"))
+const filled_4_m = four_beams(flow_text("1.227", "-0.010"))
+const unfilled_2_m = four_beams(flow_text("0.831", "-0.009"))
+const unfilled_4_m = without_beam(0, flow_text("1.262"))
+const whole_6_m = four_beams(flow_text("1.493"))
+const whole_8_m = four_beams(flow_text("1.662"))
+
+const filled_profile = tall_profile(averaged(flow_text("1.338", "-0.004"), "1.398", used: 4), [
+  filled_2_m,
+  filled_4_m,
+  whole_6_m,
+  whole_8_m,
+])
+
+test "lone dropouts are filled in one beam, in two or in a whole cell" with scenarios {
+  var blanked = sheared_cells([], [0.48, 0.72, 0.84, 0.96, 1.02])
+  blanked[1] = cell_text("null,null,null,null", "null,null,null,null")
+  expect_profiles(filling_site(), [
+    (sheared_ping(sheared_cells([(1, 0)])), filled_profile),
+    (sheared_ping(sheared_cells([(1, 0), (1, 1)])), filled_profile),
+    (
+      sheared_ping(blanked),
+      tall_profile(averaged(flow_text("1.588"), "1.639", used: 4), [
+        four_beams(flow_text("1.016")),
+        four_beams(flow_text("1.431")),
+        four_beams(flow_text("1.791")),
+        four_beams(flow_text("1.994")),
+      ]),
+    ),
+  ])
+}
+
+test "nothing is filled if fill_dropouts is false or left out" with scenarios {
+  site = each(filling_site("false"), filling_site().replace(`"fill_dropouts":true,`, ""))
+  lost_4_m = level_text("rejected", `"reason":"missing"`, `"missing","missing",null,null`)
+  expect_profiles(site, [
+    (
+      sheared_ping(sheared_cells([(1, 0)])),
+      tall_profile(averaged(flow_text("1.349", "-0.001"), "1.409", used: 4, marked: 1), [
+        unfilled_2_m,
+        unfilled_4_m,
+        whole_6_m,
+        whole_8_m,
+      ]),
+    ),
+    (
+      sheared_ping(sheared_cells([(1, 0), (1, 1)])),
+      tall_profile(averaged(flow_text("1.404", "-0.002"), "1.463", "0.609"), [
+        unfilled_2_m,
+        lost_4_m,
+        whole_6_m,
+        whole_8_m,
+      ]),
+    ),
+  ])
+}
+
+test "a speed with no echo is replaced, and every other cell may be filled" with scenarios {
+  var unheard = sheared_cells([])
+  unheard[1] = cell_text("0.9,0.2,-0.6,-0.2", "null,60,60,60")
+  expect_profiles(filling_site(), [
+    (sheared_ping(unheard), filled_profile),
+    (
+      sheared_ping(sheared_cells([(1, 0), (3, 0)])),
+      tall_profile(averaged(flow_text("1.332", "-0.006"), "1.393", used: 4), [
+        filled_2_m,
+        filled_4_m,
+        four_beams(flow_text("1.481", "-0.003")),
+        four_beams(flow_text("1.652", "-0.003")),
+      ]),
+    ),
+  ])
+}
+
+test "two dropouts in a row stay missing, as does one in the first or last cell" with scenarios {
+  expect_profiles(filling_site(), [
+    (
+      sheared_ping(sheared_cells([(1, 0), (2, 0)])),
+      tall_profile(averaged(flow_text("1.349", "-0.001"), "1.409", used: 4, marked: 2), [
+        unfilled_2_m,
+        unfilled_4_m,
+        without_beam(0, flow_text("1.493")),
+        whole_8_m,
+      ]),
+    ),
+    (
+      sheared_ping(sheared_cells([(0, 0), (3, 2)], usual_shear[..4])),
+      tall_profile(averaged(flow_text("1.293", "0.006"), "1.355", "0.890", marked: 1), [
+        without_beam(0, flow_text("0.862")),
+        four_beams(flow_text("1.262")),
+        four_beams(flow_text("1.446", "0.013")),
+        all_rejected("out_of_range"),
+      ]),
+    ),
+    (
+      sheared_ping(sheared_cells([(1, 0), (1, 1), (2, 1)])),
+      tall_profile(
+        averaged(flow_text("1.338", "-0.008", east: "0.386"), "1.394", used: 4, marked: 2),
+        [
+          filled_2_m,
+          without_beam(1, flow_text("1.227", "-0.020", east: "0.365")),
+          without_beam(1, flow_text("1.493")),
+          whole_8_m,
+        ],
+      ),
+    ),
+  ])
+}
+
+test "a filled beam is checked for a misfit" with scenarios {
+  gap = cell_text("null,0,-1,0")
+  expect_profiles(site_with(`"fill_dropouts":true,"max_misfit_m_s":0.2`), [
+    (ping_text([sound_cell, gap, sound_cell, sound_cell]), sound_profile),
+    (ping_text([stuck_cell, gap, stuck_cell, stuck_cell]), rejected_profile("beams_disagree")),
+  ])
+}
+
+fn sheared_mean(north: Str, up: Str, speed: Str, toward: Str) -> Text {
+  "\"averaged\",{flow_text(north, up)},\"speed_m_s\":{speed},\"toward_deg\":{toward}"
+}
+
+test "a filled beam counts as good in a summary" with scenarios {
+  pings = [
+    today("12:00:00", sheared_cells([])),
+    today("12:01:00", sheared_cells([(1, 0), (1, 1)], [0.8, 1.2, 1.4, 1.6, 1.7])),
+    today("12:02:00", sheared_cells([(1, 0), (2, 0), (3, 2)], [0.6, 0.9, 1.05, 1.2, 1.275])),
+  ]
+  rotor = disc_text(sheared_mean("2.012", "-0.003", "2.055", "11.2"), "2.237", used: 4, marked: 2)
+  expected = tall_profile(rotor, [
+    mean_row(sheared_mean("1.272", "-0.006", "1.338", "17.5"), "0.246", 3),
+    mean_row(sheared_mean("1.870", "-0.007", "1.915", "12.1"), "0.248", 3, 1),
+    mean_row(sheared_mean("2.228", "0.000", "2.266", "10.2"), "0.264", 3, 1),
+    mean_row(sheared_mean("2.488", "0.001", "2.523", "9.1"), "0.265", 3),
+  ]).replace(`"time":"noon"`, `"start":"2027-01-08T12:00:00Z","pings":3`)
+  with_site(filling_site(), () => {
+    expect summarize("--period 600 --min-good 100", pings) == CommandResult { stdout: expected }
+  })
+}
+
+test "a fill_dropouts that isn't true or false is refused by name" with scenarios {
+  with_site(filling_site(each(`"yes"`, `"true"`, "null", "0", "1", "[]", `{}`)), () => {
+    refused = run_command("--setup site", input: sheared_ping(sheared_cells([(1, 0)])))
+    expect refused.exit_code == 2 and refused.stdout == ""
+    expect refused.stderr.contains("fill_dropouts")
+  })
+}
