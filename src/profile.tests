@@ -147,6 +147,38 @@ test "what a rejected reading says makes no difference" (
     == straighten(spoil(clean, faults, F64(wrong_cm_s % 2000) / 100.0), site)
 }
 
+const filling_site = Setup {
+  ..site,
+  screening: screening.Thresholds { ..site.screening, fill_dropouts: true },
+}
+
+// Every other cell of each beam loses its speed, apart from the first and the last.
+fn with_dropouts(take ping: Ping) -> Ping {
+  for at in 1..cell_count - 1 {
+    for beam in at % 2..4 by 2 { ping.cells[at].speed_m_s[beam] = none }
+  }
+
+  ping
+}
+
+test "filling gives back an even shear, however the instrument leans" (pose: Pose) {
+  clean = listen(pose, 50, sheared)
+  (whole, filled) = (straighten(clean, site), straighten(with_dropouts(clean), filling_site))
+  expect filled == whole
+}
+
+test "what a rejected reading says makes no difference beside a dropout" (
+  pose: Pose,
+  depth: Depth,
+  faults: Faults,
+  wrong_cm_s: i16,
+) {
+  clean = listen(pose, depth, sheared)
+  wrong_m_s = F64(wrong_cm_s % 2000) / 100.0
+  expect straighten(with_dropouts(spoil(clean, faults, 0.0)), filling_site)
+    == straighten(with_dropouts(spoil(clean, faults, wrong_m_s)), filling_site)
+}
+
 // Echoes are just strong enough up to a cell, and too weak from there on.
 fn fade(edit ping: Ping, from: Int) {
   for at, edit cell in ping.cells {

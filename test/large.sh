@@ -46,6 +46,13 @@ sed -e 's/"min_echo"/"max_misfit_m_s": 0.01, "max_depth_m": 11000, "max_tilt_deg
 pings 1 220000 > large
 "$PROGRAM" --setup limited.json large | cmp - out
 
+# Filling gives the same profile back when a third of the cells have dropped out.
+sed 's/"min_echo"/"fill_dropouts": true, &/' limited.json > filling.json
+tr '}' '\n' < large | awk 'NR % 3 == 2 { sub(/0,0.684,0,-0.684/, "null,null,null,null") }
+  NF { printf "%s}", $0 }' > patchy
+test "$(tr '}' '\n' < patchy | grep -c null)" = 73333
+"$PROGRAM" --setup filling.json patchy | cmp - out
+
 # Edits the large ping by $1, and expects every height to be rejected as $2.
 expect_rejected() {
   sed "$1" large | "$PROGRAM" --setup limited.json > out
