@@ -12,6 +12,33 @@ fn bridge(before: Reading, own: Reading, after: Reading) -> Reading {
   })
 }
 
+spec fn is_dropout(ping: Ping, at: Int, beam: Int) -> Bool {
+  ping.cells[at].speed_m_s[beam] is none or ping.cells[at].echo[beam] is none
+}
+
+spec fn is_lone_dropout(ping: Ping, at: Int, beam: Int) -> Bool {
+  0 < at < ping.cells.size - 1
+    and is_dropout(ping, at, beam)
+    and not is_dropout(ping, at - 1, beam)
+    and not is_dropout(ping, at + 1, beam)
+}
+
+// A lone dropout that's clear of the surface, between two readings that screening kept.
+spec fn can_fill(ping: Ping, screened: [[Reading; 4]], at: Int, beam: Int) -> Bool {
+  is_lone_dropout(ping, at, beam)
+    and screened[at][beam] is not :rejected(:near_surface)
+    and screened[at - 1][beam] is :good(_)
+    and screened[at + 1][beam] is :good(_)
+}
+
+// The reading is good, and has the mean of the speeds that were recorded on either side of it.
+spec fn is_filled(reading: Reading, ping: Ping, at: Int, beam: Int) -> Bool {
+  reading is :good(sample)
+    and ping.cells[at - 1].speed_m_s[beam] is some(before)
+    and ping.cells[at + 1].speed_m_s[beam] is some(after)
+    and identical(sample.speed_m_s, (before + after) / 2.0)
+}
+
 // Returns the four beams' readings for each of the ping's cells. Filling comes last, so that the
 // spike rules see the ping as it was recorded.
 pub fn screen_and_fill(
@@ -19,6 +46,30 @@ pub fn screen_and_fill(
   instrument: Instrument,
   thresholds: Thresholds,
 ) -> List<[Reading; 4]> {
+  claim result.size == ping.cells.size
+
+  // Each dropout that can be filled is, and every other reading is as screening left it.
+  claim if screening.screen(ping, instrument, thresholds) returns screened {
+    every at in 0..ping.cells.size {
+      every beam in 0..4 {
+        if thresholds.fill_dropouts and can_fill(ping, screened, at, beam) {
+          is_filled(result[at][beam], ping, at, beam)
+        } else {
+          identical(result[at][beam], screened[at][beam])
+        }
+      }
+    }
+  }
+
+  // No speed is made up unasked, across a longer gap or at an end of a beam.
+  claim every at in 0..ping.cells.size {
+    every beam in 0..4 {
+      if is_dropout(ping, at, beam) and result[at][beam] is :good(_) {
+        thresholds.fill_dropouts and is_lone_dropout(ping, at, beam)
+      }
+    }
+  }
+
   cells = screening.screen(ping, instrument, thresholds)
   if not thresholds.fill_dropouts { return cells }
   List.filled_by(cells.size, at => {
