@@ -769,3 +769,109 @@ test "a fill_dropouts that isn't true or false is refused by name" with scenario
     expect refused.stderr.contains("fill_dropouts")
   })
 }
+
+// The remaining tests use example/setup.json, whose heights are 4, 8, 12, 16, 20 and 24 m.
+const example_text = `{"instrument":{"height_m":0.6,"first_cell_m":3,"cell_size_m":2,"beams":[`
+  + `{"slant_deg":20,"azimuth_deg":0},{"slant_deg":20,"azimuth_deg":90},`
+  + `{"slant_deg":20,"azimuth_deg":180},{"slant_deg":20,"azimuth_deg":270}],`
+  + `"heading_offset_deg":-17},`
+  + `"screening":{"min_echo":50,"spike_echo":30,"spike_speed_m_s":0.8,"surface_margin_m":1},`
+  + `"heights":{"lowest_m":4,"highest_m":24,"step_m":4},`
+  + `"rotor":{"hub_height_m":12,"diameter_m":14}}`
+
+fn example_with(fields: Str) -> Text { example_text.replace(`"min_echo"`, fields + `,"min_echo"`) }
+
+// By default, the flow is 2 m/s to the east.
+fn cell_run(count: Size, speeds: Str = "0,0.684,0,-0.684", echoes: Str = "90,90,90,90") -> Text {
+  List.filled(count, cell_text(speeds, echoes)).join(",")
+}
+
+fn example_ping(runs: [Text], depth_m: F64 = 30.0) -> Text {
+  ping_text(runs, depth_m: depth_m).replace(`"heading_deg":0`, `"heading_deg":17`)
+}
+
+const due_east = `"east_m_s":2.000,"north_m_s":0.000,"up_m_s":0.000`
+const four_east = four_beams(due_east)
+
+fn example_profile(rotor: Str, rows: [Text; 6]) -> Text {
+  listed = List.filled_by(6, at => "\{\"height_m\":{4 * (at + 1)}.000,{rows[at]}}").join(",")
+  "\{\"time\":\"noon\",\"rotor\":\{\"status\":{rotor}},\"heights\":[{listed}]}\n"
+}
+
+const east_profile = example_profile(averaged(due_east, used: 5), [four_east; 6])
+const drowned = all_rejected("near_surface")
+
+test "the surface's echo isn't taken as flow when the depth is too great" with scenarios {
+  three = without_beam(0, due_east)
+  expect_profiles(example_with(`"surface_rise":40`), [
+    (
+      example_ping([cell_run(7), cell_run(5, "0,0,0,0", "210,210,210,210")], depth_m: 20.0),
+      example_profile(averaged(due_east, coverage: "0.679"), [
+        four_east,
+        four_east,
+        four_east,
+        drowned,
+        drowned,
+        all_rejected("above_surface"),
+      ]),
+    ),
+    (
+      example_ping([
+        cell_run(7, "null,0.684,0,-0.684"),
+        cell_run(5, "null,0,0,0", "null,210,210,210"),
+      ]),
+      example_profile(averaged(due_east, coverage: "0.679", marked: 3), [
+        three,
+        three,
+        three,
+        drowned,
+        drowned,
+        drowned,
+      ]),
+    ),
+  ])
+}
+
+test "it takes a rise of over surface_rise, in three beams, to mark the surface" with scenarios {
+  fish = level_text("rejected", `"reason":"spike"`, `null,"spike","spike",null`)
+  expect_profiles(example_with(`"surface_rise":40`), [
+    (example_ping([cell_run(7), cell_run(5, echoes: "130,130,130,130")]), east_profile),
+    (
+      example_ping([cell_run(5), cell_run(1, echoes: "90,200,200,90"), cell_run(6)]),
+      example_profile(averaged(due_east, coverage: "0.641", used: 4), [
+        four_east,
+        four_east,
+        fish,
+        four_east,
+        four_east,
+        four_east,
+      ]),
+    ),
+    (
+      example_ping([cell_run(5), cell_run(1, echoes: "90,131,131,131"), cell_run(6)]),
+      example_profile(averaged(due_east, coverage: "0.320", used: 2), [
+        four_east,
+        four_east,
+        drowned,
+        drowned,
+        drowned,
+        drowned,
+      ]),
+    ),
+  ])
+}
+
+test "no echo marks the surface if surface_rise is null or left out" with scenarios {
+  expect_profiles(each(example_text, example_with(`"surface_rise":null`)), [
+    (example_ping([cell_run(7), cell_run(5, echoes: "210,210,210,210")]), east_profile),
+  ])
+}
+
+test "a surface_rise that isn't a number above 0 is refused by name" with scenarios {
+  value = each("0", "-1", "1e999", `"40"`, `"Infinity"`, "true", "[40]", `{}`)
+  with_site(example_with("\"surface_rise\":{value}"), () => {
+    refused = run_command("--setup site", input: example_ping([cell_run(12)]))
+    expect refused.exit_code == 2 and refused.stdout == ""
+    expect refused.stderr.contains(`"screening.surface_rise"`)
+  })
+}
