@@ -179,6 +179,34 @@ test "what a rejected reading says makes no difference beside a dropout" (
     == straighten(with_dropouts(spoil(clean, faults, wrong_m_s)), filling_site)
 }
 
+test "a depth that's too great changes no velocity, if the surface's echo is heard" (
+  pose: Pose,
+  surface: CellNumber,
+  deaf: BeamNumber?,
+  fill_dropouts: Bool,
+) {
+  // Cell n ends n + 2.5 m up, so this is the first that the true depth rules out.
+  first_drowned = surface + 1
+  var heard = with_dropouts(listen(pose, first_drowned + 2, sheared)), watchful = site
+  for at in first_drowned..cell_count {
+    // Beyond the surface, the echo fades again.
+    heard.cells[at] = Cell {
+      speed_m_s: [0.0; 4],
+      echo: [if at == first_drowned { 210.0 } else { 100.0 }; 4],
+    }
+
+    if deaf is some(beam) { heard.cells[at].echo[beam] = none }
+  }
+
+  watchful.screening.fill_dropouts = fill_dropouts
+  expected = straighten(heard, watchful)
+  watchful.screening.surface_rise = 40.0
+  found = straighten(Ping { ..heard, depth_m: 50.0 }, watchful)
+  expect found.rotor == expected.rotor
+  expect found.heights.map(level => level.velocity())
+    == expected.heights.map(level => level.velocity())
+}
+
 // Echoes are just strong enough up to a cell, and too weak from there on.
 fn fade(edit ping: Ping, from: Int) {
   for at, edit cell in ping.cells {

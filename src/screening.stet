@@ -45,6 +45,7 @@ pub data Thresholds {
   spike_echo: Jump,
   spike_speed_m_s: Jump = 1.0,
   surface_margin_m: Distance = 0.0,  // how far wave troughs reach below the ping's depth
+  surface_rise: Jump? = none,        // how much louder than the water below it the surface is
   max_misfit_m_s: Jump? = none,
   max_depth_m: DepthLimit? = none,
   max_tilt_deg: Tilt? = none,
@@ -121,12 +122,7 @@ pub fn ping_fault(ping: Ping, thresholds: Thresholds) -> Reason? {
 
 // Some of a beam's sound leaks straight up, and its echo from the surface drowns every cell that
 // reaches farther than the surface is. That distance doesn't depend on slant or tilt.
-fn is_near_surface(
-  cell: Int,
-  depth_m: F64,
-  instrument: Instrument,
-  thresholds: Thresholds,
-) -> Bool {
+fn is_past_depth(cell: Int, depth_m: F64, instrument: Instrument, thresholds: Thresholds) -> Bool {
   far_edge = instrument.first_cell_m + (F64(cell) + 0.5) * instrument.cell_size_m
   is_over(instrument.height_m + far_edge + thresholds.surface_margin_m, depth_m, 0.0)
 }
@@ -134,7 +130,7 @@ fn is_near_surface(
 pub type Millimetres = Int where 0 <= it <= 11_000_000
 pub type CellNumber = Int where 0 <= it <= 11_000_000  // more 1 mm cells would reach out of any sea
 
-// With distances in whole millimetres, a cell is near the surface exactly when it ends beyond the
+// With distances in whole millimetres, the depth rules a cell out exactly when it ends beyond the
 // surface less the margin.
 pub proof fn near_surface_is_exact(
   cell: CellNumber,
@@ -151,7 +147,7 @@ pub proof fn near_surface_is_exact(
     thresholds.surface_margin_m == F64(margin) / 1e3
 
   spec twice_reach = 2 * (height + first + margin) + (2 * cell + 1) * size
-  claim is_near_surface(cell, F64(depth) / 1e3, instrument, thresholds) == (twice_reach > 2 * depth)
+  claim is_past_depth(cell, F64(depth) / 1e3, instrument, thresholds) == (twice_reach > 2 * depth)
 
   length = (F64(cell) + 0.5) * instrument.cell_size_m
   reach = instrument.height_m + (instrument.first_cell_m + length) + thresholds.surface_margin_m
@@ -259,7 +255,7 @@ fn echoes_along(
 
   by_offset(offset => {
     // The surface's echo says nothing of how loud the water is.
-    if is_near_surface(at + offset, ping.depth_m, instrument, thresholds) { return none }
+    if is_past_depth(at + offset, ping.depth_m, instrument, thresholds) { return none }
     (try ping.cells.get(at + offset)).echo[beam]
   })
 }
@@ -468,6 +464,28 @@ spec fn all_others_differ(
   }
 }
 
+// At least three beams are much louder in this cell than they were in the one before.
+spec fn has_surface_echo(ping: Ping, at: Int, thresholds: Thresholds) -> Bool {
+  0 < at < ping.cells.size
+    and thresholds.surface_rise is some(rise)
+    and [0, 1, 2, 3].count(beam => {
+      is_far_above(ping.cells[at].echo[beam], ping.cells[at - 1].echo[beam], rise)
+    }) >= 3
+}
+
+// Either the depth or an echo puts the surface in this cell or before it.
+spec fn is_near_surface(
+  ping: Ping,
+  at: Int,
+  instrument: Instrument,
+  thresholds: Thresholds,
+) -> Bool {
+  any nearer in 0..=at {
+    is_past_depth(nearer, ping.depth_m, instrument, thresholds)
+      or has_surface_echo(ping, nearer, thresholds)
+  }
+}
+
 // The first thing that's wrong with a reading, apart from how it compares with others.
 spec fn own_fault(cell: Cell, beam: Int, min_echo: F64, near_surface: Bool) -> Reason? {
   if near_surface { return :near_surface }
@@ -559,7 +577,7 @@ fn screen_cell(
 ) -> [Reading; 4] {
   require at < ping.cells.size
 
-  spec near_surface = is_near_surface(at, ping.depth_m, instrument, thresholds)
+  spec near_surface = is_near_surface(ping, at, instrument, thresholds)
   claim every beam in 0..4 {
     is_judged(
       result[beam],
@@ -580,7 +598,7 @@ fn screen_cell(
     }
   }
 
-  if is_near_surface(at, ping.depth_m, instrument, thresholds) {
+  if is_past_depth(at, ping.depth_m, instrument, thresholds) {
     return [:rejected(:near_surface); 4]
   }
 
@@ -603,7 +621,7 @@ pub fn screen(ping: Ping, instrument: Instrument, thresholds: Thresholds) -> Lis
   // A reading with a fault is rejected for it. Any other is kept as it was read, or is a spike.
   claim every at, cell in ping.cells {
     every beam in 0..4 {
-      near_surface = is_near_surface(at, ping.depth_m, instrument, thresholds)
+      near_surface = is_near_surface(ping, at, instrument, thresholds)
       is_judged(
         result[at][beam],
         cell.speed_m_s[beam],
@@ -679,7 +697,7 @@ pub proof fn fast_fish_is_rejected(
   require 0 <= beam < 4, fish.0 < ping.cells.size, water.0 < water.1 < ping.cells.size
   require water.0 != fish.0, water.0 != fish.1, water.1 != fish.0, water.1 != fish.1
   require every at, cell in ping.cells {
-    near_surface = is_near_surface(at, ping.depth_m, instrument, thresholds)
+    near_surface = is_near_surface(ping, at, instrument, thresholds)
     (own, other) = (ping.cells[fish.0].speed_m_s[beam], cell.speed_m_s[beam])
     (high, low) = if is_faster { (own, other) } else { (other, own) }
     at == fish.0
@@ -697,7 +715,7 @@ pub proof fn fast_fish_is_rejected(
   jump = thresholds.spike_speed_m_s
   quiet = screen_cells(ping, instrument, thresholds)
   prove every at, cell in ping.cells {
-    near_surface = is_near_surface(at, ping.depth_m, instrument, thresholds)
+    near_surface = is_near_surface(ping, at, instrument, thresholds)
     is_judged(
       quiet[at][beam],
       cell.speed_m_s[beam],
@@ -738,7 +756,7 @@ spec fn is_same_or_bad(
   instrument: Instrument,
   thresholds: Thresholds,
 ) -> Bool {
-  near_surface = is_near_surface(at, a.depth_m, instrument, thresholds)
+  near_surface = is_near_surface(a, at, instrument, thresholds)
   fault = own_fault(a.cells[at], beam, thresholds.min_echo, near_surface)
   identical(a.cells[at].speed_m_s[beam], b.cells[at].speed_m_s[beam])
     or (fault == own_fault(b.cells[at], beam, thresholds.min_echo, near_surface)

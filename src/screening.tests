@@ -279,6 +279,20 @@ test "a jump in echo is a spike from just over the threshold, whatever its digit
   }
 }
 
+test "a rise in echo is the surface from just over the threshold, whatever its digits" {
+  rise = each(300, 12_700, 40_000)
+  thresholds = Thresholds { ..usual, min_echo: -90.0, surface_rise: thousandths(rise) }
+  for water in -90_000..200_000 by 1300 {
+    var ping = steady_ping(2)
+    ping.cells[0].echo = [thousandths(water); 4]
+    ping.cells[1].echo = [thousandths(water + rise); 4]
+    expect rejections(ping, thresholds) == []
+    ping.cells[1].echo = [thousandths(water + rise + 1); 4]
+    expect rejections(ping, thresholds)
+      == List.filled_by(4, beam => (1, Int(beam), Reason.near_surface))
+  }
+}
+
 test "an offset neither saves a weak echo nor makes one weak" {
   var ping = steady_ping(3), offsets = [0.0; 4]
   beam = each(0..4)
@@ -325,8 +339,8 @@ test "a cell that ends exactly at the surface less the margin is kept" {
 
   for at in 0..9000 {
     depth_mm = 3950 + at * 1100
-    expect not is_near_surface(at, thousandths(depth_mm), deployed, waves)
-    expect is_near_surface(at, thousandths(depth_mm - 1), deployed, waves)
+    expect not is_past_depth(at, thousandths(depth_mm), deployed, waves)
+    expect is_past_depth(at, thousandths(depth_mm - 1), deployed, waves)
   }
 }
 
@@ -436,6 +450,17 @@ fn ModelReading.swims(self, all: [ModelReading]) -> Bool {
   })
 }
 
+fn ModelReading.rises(self, all: [ModelReading], rise: Int) -> Bool {
+  before = all.first_where(peer => peer.beam == @beam and peer.at == @at - 1)?.echo
+  @echo is some(own) and before is some(quieter) and own - quieter > rise
+}
+
+fn cells_before_echo(all: [ModelReading], rise: Int?) -> Int? {
+  least = try rise
+  risen = all.filter(reading => reading.rises(all, least)).map(reading => reading.at)
+  risen.filter(at => risen.count(other => other == at) >= 3).min()
+}
+
 fn model_rejections(take all: List<ModelReading>, clear_cells: Int) -> List<(Int, Int, Reason)> {
   for edit reading in all { reading.verdict = reading.fault(clear_cells) }
   for by_echo in [true, false] {
@@ -459,9 +484,11 @@ test "screening agrees with a plain model of its rules" (seed: u32) {
   expect_as_modeled(edit rng, [0; 4])
   offsets = by_beam(_ => model_offsets[rng.below(model_offsets.size)])
   expect_as_modeled(edit rng, offsets)
+  expect_as_modeled(edit rng, offsets, surface_rise: [1, 25, 30][rng.below(3)])
 }
 
-fn expect_as_modeled(edit rng: random.Rng, offsets: [Int; 4]) {
+fn expect_as_modeled(edit rng: random.Rng, offsets: [Int; 4], surface_rise: Int? = none) {
+  thresholds = Thresholds { ..usual, surface_rise: surface_rise.map(counts => F64(counts)) }
   for size in 0..9 {
     clear_cells = max(size - rng.below(3), 0)
     var ping = steady_ping(size, depth_m: F64(clear_cells) + 1.5), all = List<ModelReading>()
@@ -475,7 +502,8 @@ fn expect_as_modeled(edit rng: random.Rng, offsets: [Int; 4]) {
       }
     }
 
-    expect rejections(ping, usual, by_beam(beam => F64(offsets[beam])))
-      == model_rejections(all, clear_cells)
+    before_echo = cells_before_echo(all, surface_rise) else size
+    expect rejections(ping, thresholds, by_beam(beam => F64(offsets[beam])))
+      == model_rejections(all, min(clear_cells, before_echo))
   }
 }

@@ -174,7 +174,7 @@ proof fn cell_ignores_bad_speeds(
     screen_cell(b, at, instrument, thresholds),
   )
 
-  if not is_near_surface(at, a.depth_m, instrument, thresholds) {
+  if not is_past_depth(at, a.depth_m, instrument, thresholds) {
     in_a = judge_cell(a.cells[at], thresholds.min_echo)
     in_b = judge_cell(b.cells[at], thresholds.min_echo)
     prove every beam in 0..4 { is_same_or_bad(a, b, at, beam, instrument, thresholds) }
