@@ -9,9 +9,9 @@
 ## Rules that must always hold
 1. A velocity is never made from fewer than three good beams, and three good beams always give one.
 2. A velocity made from three beams is marked, and no other is.
-3. A weak echo, a fish that README.md's spike rules describe or a reading too near the surface never
-   gets into a velocity. No echo offset lets a weak echo in, and no dropout is filled from a rejected
-   reading.
+3. A weak echo, a fish that README.md's spike rules describe or a reading too near the surface, by the
+   depth or by `surface_rise`, never gets into a velocity, even by interpolation. No echo offset lets a
+   weak echo in, and no dropout is filled from a rejected reading.
 4. A rejected reading never counts as zero in an average or any other figure, over time or across the
    rotor.
 5. Every height appears exactly once in each profile and each summary, with a value or a reason. A
@@ -33,11 +33,13 @@
 - A `fill_dropouts` of `null` is refused, unlike a limit's.
 - Four beams are fitted by least squares. They're rejected for disagreeing only under a misfit limit.
 - A misfit, a depth or a tilt is over its limit from a millionth of a m/s, a metre or a degree above
-  it, whatever the limit's size. A limit that's `null` is the same as none.
+  it, whatever the limit's size. A limit or a `surface_rise` that's `null` is the same as none.
 - A rejected height gives its beams' commonest reason. A tie goes to the first in README.md's table.
 - Each ping is judged alone, so spikes are found across beams and cells, and not across time.
-- An excess over a spike threshold or the surface's limit is put down to rounding, and ignored, if it's
-  at most 1e-14 of the largest number compared. Two beams' echo offsets are among those if they differ.
+- Only `depth_m` makes a height `above_surface`, whatever `surface_rise` finds.
+- An excess over a spike threshold, `surface_rise` or the surface's limit is put down to rounding, and
+  ignored, if it's at most 1e-14 of the largest number compared. Two beams' echo offsets are among those
+  if they differ.
 - Even at a tilt that's allowed, a beam that points level or downward is out of range.
 - Coverage is rounded down, so 1.000 means that every height in the disc has a velocity.
 - Distances and heights are at most 11,000 m. Blank lines are ignored. A setup with an unknown field

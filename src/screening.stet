@@ -156,6 +156,31 @@ pub proof fn near_surface_is_exact(
   close_reach_is_enough(reach, twice_reach, depth)
 }
 
+// The surface is loud in every beam at once, where a fish is in one or two. One beam may be dead.
+fn is_surface_echo(cell: Cell, before: Cell, rise: Jump) -> Bool {
+  risen = by_beam(beam => {
+    cell.echo[beam] is some(own) and before.echo[beam] is some(below) and is_over(own, below, rise)
+  })
+
+  risen.count(has_risen => has_risen) >= 3
+}
+
+// Returns how many of a ping's cells come before the first that's near the surface.
+fn count_clear_cells(ping: Ping, instrument: Instrument, thresholds: Thresholds) -> Size {
+  claim result <= ping.cells.size
+  claim every at in 0..ping.cells.size {
+    is_near_surface(ping, at, instrument, thresholds) == (at >= result)
+  }
+
+  for at, cell in ping.cells {
+    if is_past_depth(at, ping.depth_m, instrument, thresholds) { return at }
+    rise = thresholds.surface_rise else continue
+    if at > 0 and is_surface_echo(cell, ping.cells[at - 1], rise) { return at }
+  }
+
+  ping.cells.size
+}
+
 // Judges a reading by its own numbers.
 fn judge(speed: F64?, strength: F64?, min_echo: F64) -> Reading {
   (some(speed_m_s), some(echo)) = (speed, strength) else return :rejected(:missing)
@@ -244,18 +269,12 @@ fn by_offset(value: fn(Int) -> F64?) -> [F64?; 9] {
 }
 
 // Returns a beam's echoes from four cells before one to four after it.
-fn echoes_along(
-  ping: Ping,
-  at: Int,
-  beam: Int,
-  instrument: Instrument,
-  thresholds: Thresholds,
-) -> [F64?; 9] {
+fn echoes_along(ping: Ping, at: Int, beam: Int, clear_cells: Size) -> [F64?; 9] {
   proved require 0 <= at < ping.cells.size and 0 <= beam < 4
 
   by_offset(offset => {
     // The surface's echo says nothing of how loud the water is.
-    if is_past_depth(at + offset, ping.depth_m, instrument, thresholds) { return none }
+    if at + offset >= clear_cells { return none }
     (try ping.cells.get(at + offset)).echo[beam]
   })
 }
@@ -284,6 +303,7 @@ fn is_echo_spike(
   ping: Ping,
   at: Int,
   beam: Int,
+  clear_cells: Size,
   instrument: Instrument,
   thresholds: Thresholds,
 ) -> Bool {
@@ -316,7 +336,7 @@ fn is_echo_spike(
     compare_across(own, cell[other].sample()?.echo, instrument.beams[other].echo_offset, jump)
   })
 
-  own_beam = echoes_along(ping, at, beam, instrument, thresholds)
+  own_beam = echoes_along(ping, at, beam, clear_cells)
   along = within_two_cells(step => compare_along(own, own_beam[4 + step], jump))
 
   prove identical(ping.cells[at].echo[beam], some(own.recorded))
@@ -572,12 +592,13 @@ spec fn is_judged(reading: Reading, speed: F64?, fault: Reason?) -> Bool {
 fn screen_cell(
   ping: Ping,
   at: Size,
+  clear_cells: Size,
   instrument: Instrument,
   thresholds: Thresholds,
 ) -> [Reading; 4] {
   require at < ping.cells.size
 
-  spec near_surface = is_near_surface(ping, at, instrument, thresholds)
+  spec near_surface = at >= clear_cells
   claim every beam in 0..4 {
     is_judged(
       result[beam],
@@ -598,16 +619,18 @@ fn screen_cell(
     }
   }
 
-  if is_past_depth(at, ping.depth_m, instrument, thresholds) {
-    return [:rejected(:near_surface); 4]
-  }
+  if at >= clear_cells { return [:rejected(:near_surface); 4] }
 
   judged = judge_cell(ping.cells[at], thresholds.min_echo)
-  reject_spikes(judged, beam => is_echo_spike(judged, ping, at, beam, instrument, thresholds))
+  reject_spikes(
+    judged,
+    beam => is_echo_spike(judged, ping, at, beam, clear_cells, instrument, thresholds),
+  )
 }
 
 fn screen_cells(ping: Ping, instrument: Instrument, thresholds: Thresholds) -> List<[Reading; 4]> {
-  List.filled_by(ping.cells.size, at => screen_cell(ping, at, instrument, thresholds))
+  clear_cells = count_clear_cells(ping, instrument, thresholds)
+  List.filled_by(ping.cells.size, at => screen_cell(ping, at, clear_cells, instrument, thresholds))
 }
 
 fn reject_spikes(cell: [Reading; 4], is_spike: fn(Int) -> Bool) -> [Reading; 4] {
@@ -773,12 +796,14 @@ pub proof fn screen_ignores_bad_speeds(
 
   claim identical(screen(a, instrument, thresholds), screen(b, instrument, thresholds))
 
+  surface_ignores_speeds(a, b, instrument, thresholds)
+  clear_cells = count_clear_cells(a, instrument, thresholds)
   prove every at in 0..a.cells.size {
     identical(
-      screen_cell(a, at, instrument, thresholds),
-      screen_cell(b, at, instrument, thresholds),
+      screen_cell(a, at, clear_cells, instrument, thresholds),
+      screen_cell(b, at, clear_cells, instrument, thresholds),
     )
   } by {
-    cell_ignores_bad_speeds(a, b, at, instrument, thresholds)
+    cell_ignores_bad_speeds(a, b, at, clear_cells, instrument, thresholds)
   }
 }

@@ -133,13 +133,11 @@ proof fn echo_spikes_ignore_speeds(
   in_b: [Reading; 4],
   at: Size,
   beam: Int,
+  clear_cells: Size,
   instrument: Instrument,
   thresholds: Thresholds,
 ) {
-  require at < a.cells.size,
-    0 <= beam < 4,
-    a.cells.size == b.cells.size,
-    identical(a.depth_m, b.depth_m)
+  require at < a.cells.size, 0 <= beam < 4, a.cells.size == b.cells.size
   require every near in 0..a.cells.size { identical(a.cells[near].echo, b.cells[near].echo) }
   require every other in 0..4 {
     identical(in_a[other].sample()?.echo, in_b[other].sample()?.echo)
@@ -149,32 +147,42 @@ proof fn echo_spikes_ignore_speeds(
     if in_a[other] is :good(peer) { identical(a.cells[at].echo[other], some(peer.echo)) }
   }
 
-  claim is_echo_spike(in_a, a, at, beam, instrument, thresholds)
-      == is_echo_spike(in_b, b, at, beam, instrument, thresholds) by {
+  claim is_echo_spike(in_a, a, at, beam, clear_cells, instrument, thresholds)
+      == is_echo_spike(in_b, b, at, beam, clear_cells, instrument, thresholds) by {
     cases beam
   }
 
-  prove identical(
-    echoes_along(a, at, beam, instrument, thresholds),
-    echoes_along(b, at, beam, instrument, thresholds),
-  )
+  prove identical(echoes_along(a, at, beam, clear_cells), echoes_along(b, at, beam, clear_cells))
+}
+
+proof fn surface_ignores_speeds(a: Ping, b: Ping, instrument: Instrument, thresholds: Thresholds) {
+  require a.cells.size == b.cells.size, identical(a.depth_m, b.depth_m)
+  require every at in 0..a.cells.size { identical(a.cells[at].echo, b.cells[at].echo) }
+
+  claim count_clear_cells(a, instrument, thresholds) == count_clear_cells(b, instrument, thresholds)
+
+  prove every at in 0..a.cells.size {
+    has_surface_echo(a, at, thresholds) == has_surface_echo(b, at, thresholds)
+  }
 }
 
 proof fn cell_ignores_bad_speeds(
   a: Ping,
   b: Ping,
   at: Size,
+  clear_cells: Size,
   instrument: Instrument,
   thresholds: Thresholds,
 ) {
   require differ_only_in_bad_speeds(a, b, instrument, thresholds), at < a.cells.size
+  require is_near_surface(a, at, instrument, thresholds) == (at >= clear_cells)
 
   claim identical(
-    screen_cell(a, at, instrument, thresholds),
-    screen_cell(b, at, instrument, thresholds),
+    screen_cell(a, at, clear_cells, instrument, thresholds),
+    screen_cell(b, at, clear_cells, instrument, thresholds),
   )
 
-  if not is_past_depth(at, a.depth_m, instrument, thresholds) {
+  if at < clear_cells {
     in_a = judge_cell(a.cells[at], thresholds.min_echo)
     in_b = judge_cell(b.cells[at], thresholds.min_echo)
     prove every beam in 0..4 { is_same_or_bad(a, b, at, beam, instrument, thresholds) }
@@ -185,16 +193,17 @@ proof fn cell_ignores_bad_speeds(
     }
 
     prove every beam in 0..4 {
-      identical(in_a[beam], in_b[beam]) or is_echo_spike(in_a, a, at, beam, instrument, thresholds)
+      identical(in_a[beam], in_b[beam])
+        or is_echo_spike(in_a, a, at, beam, clear_cells, instrument, thresholds)
     } by {
       cases beam
     }
 
     prove every beam in 0..4 {
-      is_echo_spike(in_a, a, at, beam, instrument, thresholds)
-        == is_echo_spike(in_b, b, at, beam, instrument, thresholds)
+      is_echo_spike(in_a, a, at, beam, clear_cells, instrument, thresholds)
+        == is_echo_spike(in_b, b, at, beam, clear_cells, instrument, thresholds)
     } by {
-      echo_spikes_ignore_speeds(a, b, in_a, in_b, at, beam, instrument, thresholds)
+      echo_spikes_ignore_speeds(a, b, in_a, in_b, at, beam, clear_cells, instrument, thresholds)
     }
   }
 }
