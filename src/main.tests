@@ -875,3 +875,84 @@ test "a surface_rise that isn't a number above 0 is refused by name" with scenar
     expect refused.stderr.contains(`"screening.surface_rise"`)
   })
 }
+
+const disputed = all_rejected("beams_disagree")
+const three_east = without_beam(3, due_east)
+
+const three_disputed = level_text(
+  "rejected",
+  `"reason":"beams_disagree"`,
+  `"beams_disagree","beams_disagree","beams_disagree","missing"`,
+)
+
+// The second beam is stuck at 0, or the fourth has no speed.
+fn stuck_run(count: Size) -> Text { cell_run(count, "0,0,0,-0.684") }
+fn three_beam_run(count: Size) -> Text { cell_run(count, "0,0.684,0,null") }
+
+const stuck_cells: List<Text> = [stuck_run(5), cell_run(1, "0,0,0,null"), stuck_run(6)]
+
+test "three beams aren't trusted in a ping whose beams mostly disagree" with scenarios {
+  expect_profiles(example_with(`"max_misfit_m_s":0.05`), [
+    (
+      example_ping(stuck_cells),
+      example_profile(no_data, [disputed, disputed, three_disputed, disputed, disputed, disputed]),
+    ),
+    (
+      example_ping([cell_run(5), three_beam_run(1), stuck_run(6)]),
+      example_profile(averaged(due_east, coverage: "0.320", used: 2), [
+        four_east,
+        four_east,
+        three_disputed,
+        disputed,
+        disputed,
+        disputed,
+      ]),
+    ),
+  ])
+}
+
+test "three beams are kept if only one height disagrees, or as many agree" with scenarios {
+  expect_profiles(example_with(`"max_misfit_m_s":0.05`), [
+    (
+      example_ping([cell_run(5), three_beam_run(1), cell_run(1), three_beam_run(1), stuck_run(4)]),
+      example_profile(averaged(due_east, coverage: "0.968", used: 4, marked: 2), [
+        four_east,
+        four_east,
+        three_east,
+        three_east,
+        disputed,
+        disputed,
+      ]),
+    ),
+    (
+      example_ping([three_beam_run(10), stuck_run(2)]),
+      example_profile(averaged(due_east, used: 5, marked: 5), [
+        three_east,
+        three_east,
+        three_east,
+        three_east,
+        three_east,
+        disputed,
+      ]),
+    ),
+  ])
+}
+
+// The pings that are good all flow east at 2 m/s.
+fn east_summary(start: Str, pings: Int, good: Int) -> Text {
+  mean = mean_text("2.000", "0.000", "2.000", "90.0")
+  row = mean_row(mean, if good == 1 { "null" } else { "0.000" }, good)
+  example_profile(disc_text(mean, "2.000", used: 5), [row; 6])
+    .replace(`"time":"noon"`, "\"start\":\"{start}\",\"pings\":{pings}")
+}
+
+fn east_ping(time: Str) -> Text { at_time(time, example_ping([cell_run(12)])) }
+
+const noon = "2027-01-08T12:00:00Z"
+
+test "a stuck beam's three-beam height doesn't lower a summary" with scenarios {
+  with_site(example_with(`"max_misfit_m_s":0.05`), () => {
+    expect summarize("--period 600", [east_ping(noon), at_time(noon, example_ping(stuck_cells))])
+      == CommandResult { stdout: east_summary(noon, 2, good: 1) }
+  })
+}
