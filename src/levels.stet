@@ -108,19 +108,30 @@ spec fn has_misfit(speeds: [BeamSpeed], max_misfit_m_s: Jump?) -> Bool {
   }
 }
 
-// Four good readings that disagree are all rejected. Otherwise a level gives these readings'
-// reasons, and any velocity is the fit to just the good ones.
+// Of the heights where four beams were compared, most disagree, and at least two.
+pub spec fn mostly_disagree(profile: [Level]) -> Bool {
+  disputed = profile.count(level => level.beam_rejections == [some(Reason.beams_disagree); 4])
+  disputed >= 2 and disputed > profile.count(level => level.flow is :four_beams(_))
+}
+
+// Four good readings that disagree are all rejected, and so are three if it takes four. Otherwise a
+// level gives these readings' reasons, and any velocity is the fit to just the good ones.
 spec fn Level.is_made_from(
   self,
   readings: [Reading; 4],
   directions: [Vector; 4],
   max_misfit_m_s: Jump?,
+  needs_four: Bool,
 ) -> Bool {
   speeds = good_speeds(readings, directions)
   if has_misfit(speeds, max_misfit_m_s) { return @is_all_rejected(:beams_disagree) }
 
+  is_unchecked = needs_four and speeds.size == 3
+  if is_unchecked and @flow != :rejected(Rejection { reason: :beams_disagree }) { return false }
+
   (every beam in 0..4 {
     match readings[beam] {
+      :good(_) if is_unchecked => @beam_rejections[beam] == :beams_disagree
       :good(_) => @beam_rejections[beam] is none
       :rejected(reason) => @beam_rejections[beam] == reason
     }
@@ -146,6 +157,7 @@ spec fn Level.follows_screening(
   instrument: Instrument,
   directions: [Vector; 4],
   max_misfit_m_s: Jump?,
+  needs_four: Bool,
 ) -> Bool {
   due = by_beam(beam => {
     match instrument.crossing(directions[beam], F64(@height_m)) {
@@ -155,7 +167,7 @@ spec fn Level.follows_screening(
     }
   })
 
-  @is_made_from(due, directions, max_misfit_m_s)
+  @is_made_from(due, directions, max_misfit_m_s, needs_four)
 }
 
 // Too great a depth comes before all other reasons, and then too great a tilt.
@@ -164,6 +176,7 @@ pub spec fn Level.follows_ping(
   ping: Ping,
   instrument: Instrument,
   thresholds: Thresholds,
+  needs_four: Bool,
 ) -> Bool {
   if screening.is_too_deep(ping, thresholds) { return @is_all_rejected(:impossible_depth) }
   if screening.is_too_tilted(ping, thresholds) { return @is_all_rejected(:too_tilted) }
@@ -173,6 +186,7 @@ pub spec fn Level.follows_ping(
     instrument,
     aim(ping, instrument),
     thresholds.max_misfit_m_s,
+    needs_four,
   )
 }
 
@@ -225,7 +239,7 @@ fn combine(
   max_misfit_m_s: Jump?,
 ) -> Level {
   claim result.height_m == height_m and result.agrees_with_beams()
-  claim result.is_made_from(readings, directions, max_misfit_m_s)
+  claim result.is_made_from(readings, directions, max_misfit_m_s, needs_four: false)
 
   var good = List<BeamSpeed>(), beam_rejections: [Reason?; 4] = [none; 4]
   for beam, reading in readings {
@@ -273,7 +287,14 @@ fn measure_level(
   max_misfit_m_s: Jump?,
 ) -> Level {
   claim result.height_m == height_m and result.agrees_with_beams()
-  claim result.follows_screening(cells, depth_m, instrument, directions, max_misfit_m_s)
+  claim result.follows_screening(
+    cells,
+    depth_m,
+    instrument,
+    directions,
+    max_misfit_m_s,
+    needs_four: false,
+  )
 
   readings = by_beam(beam => {
     if F64(height_m) > depth_m { return :rejected(:above_surface) }
@@ -294,7 +315,9 @@ pub fn measure(
 ) -> List<Level> {
   claim result.size == heights.size
   claim every at, level in result { level.height_m == heights[at] and level.agrees_with_beams() }
-  claim every level in result { level.follows_ping(ping, instrument, thresholds) }
+  claim every level in result {
+    level.follows_ping(ping, instrument, thresholds, needs_four: mostly_disagree(result))
+  }
 
   if screening.ping_fault(ping, thresholds) is some(reason) {
     return heights.map(height_m => reject_all_beams(height_m, reason))

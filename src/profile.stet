@@ -22,7 +22,17 @@ pub fn straighten(ping: Ping, setup: Setup) -> Profile {
   // Each height's reasons and speeds are those that screening and filling left where the beams
   // cross it, unless a misfit, the depth or the tilt is over its limit.
   claim every level in result.heights {
-    level.follows_ping(ping, setup.instrument, setup.screening)
+    level.follows_ping(
+      ping,
+      setup.instrument,
+      setup.screening,
+      needs_four: levels.mostly_disagree(result.heights),
+    )
+  }
+
+  // Once the beams are seen to be wrong, no velocity is given that they couldn't be checked for.
+  claim if levels.mostly_disagree(result.heights) {
+    every level in result.heights { level.flow is not :three_beams(_) }
   }
 
   // A failed depth sensor or a toppled frame gives no flow anywhere.

@@ -300,3 +300,19 @@ test "a stuck beam on an uneven, leaning head is judged by the largest of the mi
     }
   }
 }
+
+test "a beam that's seen to be stuck at two heights gets into no velocity at any" (
+  pose: Pose,
+  depth: Depth,
+  faults: Faults,
+  stuck: BeamNumber,
+) {
+  var ping = spoil(listen(pose, depth, uniform), faults, 0.0), strict = site
+  for edit cell in ping.cells { cell.speed_m_s[stuck] = 5.0 }
+  if straighten(ping, site).heights.count(level => level.flow is :four_beams(_)) < 2 { return }
+
+  strict.screening.max_misfit_m_s = 0.05
+  checked = straighten(ping, strict)
+  expect checked.heights.size == 61 and checked.rotor == :no_data
+  expect checked.heights.all(level => level.velocity() is none)
+}
