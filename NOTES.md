@@ -7,7 +7,8 @@
   impossible speed, where a code of -32.768 would pass as a good speed of about -16 m/s.
 
 ## Rules that must always hold
-1. A velocity is never made from fewer than three good beams, and three good beams always give one.
+1. A velocity is never made from fewer than three good beams, and three good beams always give one. Those
+   that rule 7 rejects aren't good.
 2. A velocity made from three beams is marked, and no other is.
 3. A weak echo, a fish that README.md's spike rules describe or a reading too near the surface, by the
    depth or by `surface_rise`, never gets into a velocity, even by interpolation. No echo offset lets a
@@ -17,7 +18,8 @@
 5. Every height appears exactly once in each profile and each summary, with a value or a reason. A
    summary also shows where three beams were used.
 6. However the instrument leans or faces, the same current gives the same east, north and up.
-7. With a misfit limit, no velocity comes from four beams that disagree by more than it.
+7. With a misfit limit, no velocity comes from four beams that disagree by more than it. Nor does one
+   come from three, if at least two of the profile's heights disagree and fewer agree.
 8. A ping that's over the depth or tilt limit gives no velocity, and still lists every height.
 9. With `--period`, every ping that isn't skipped counts in exactly one summary, whose period holds its
    time. Memory doesn't grow with the number of pings.
@@ -34,6 +36,7 @@
 - Four beams are fitted by least squares. They're rejected for disagreeing only under a misfit limit.
 - A misfit, a depth or a tilt is over its limit from a millionth of a m/s, a metre or a degree above
   it, whatever the limit's size. A limit or a `surface_rise` that's `null` is the same as none.
+- Every reported height counts toward rule 7, whether or not it's in the rotor.
 - A rejected height gives its beams' commonest reason. A tie goes to the first in README.md's table.
 - Each ping is judged alone, so spikes are found across beams and cells, and not across time.
 - Only `depth_m` makes a height `above_surface`, whatever `surface_rise` finds.

@@ -114,8 +114,8 @@ pub spec fn mostly_disagree(profile: [Level]) -> Bool {
   disputed >= 2 and disputed > profile.count(level => level.flow is :four_beams(_))
 }
 
-// Four good readings that disagree are all rejected, and so are three if it takes four. Otherwise a
-// level gives these readings' reasons, and any velocity is the fit to just the good ones.
+// Four good readings that disagree are all rejected, and so are three if a velocity needs four.
+// Otherwise a level gives these readings' reasons, and any velocity is the fit to the good ones.
 spec fn Level.is_made_from(
   self,
   readings: [Reading; 4],
@@ -306,6 +306,29 @@ fn measure_level(
   combine(height_m, readings, directions, max_misfit_m_s)
 }
 
+// The beam that was already rejected keeps its reason.
+fn reject_three_beams(level: Level) -> Level {
+  if level.flow is not :three_beams(_) { return level }
+  Level {
+    height_m: level.height_m,
+    flow: :rejected(Rejection { reason: :beams_disagree }),
+    beam_rejections: by_beam(beam => some(level.beam_rejections[beam] else :beams_disagree)),
+  }
+}
+
+// Three beams always fit, so only the heights that have four can show that one is stuck.
+fn cross_check(take measured: List<Level>) -> List<Level> {
+  claim result.size == measured.size and mostly_disagree(result) == mostly_disagree(measured)
+  claim every at, level in measured {
+    result[at] == if mostly_disagree(measured) { reject_three_beams(level) } else { level }
+  }
+
+  agreeing = measured.count(level => level.flow is :four_beams(_))
+  disagreeing = measured.count(level => level.beam_rejections == [some(Reason.beams_disagree); 4])
+  if disagreeing < 2 or disagreeing <= agreeing { return measured }
+  measured.map(reject_three_beams)
+}
+
 // Returns a level for each of the heights.
 pub fn measure(
   ping: Ping,
@@ -325,7 +348,29 @@ pub fn measure(
 
   cells = dropouts.screen_and_fill(ping, instrument, thresholds)
   directions = aim(ping, instrument)
-  heights.map(height_m => {
+  measured = heights.map(height_m => {
     measure_level(height_m, cells, ping.depth_m, instrument, directions, thresholds.max_misfit_m_s)
   })
+
+  spec unchecked = measured
+  checked = cross_check(measured)
+  prove every at, level in checked {
+    level.follows_ping(ping, instrument, thresholds, needs_four: mostly_disagree(checked))
+  } by {
+    rejecting_three_follows_ping(unchecked[at], ping, instrument, thresholds)
+  }
+
+  checked
+}
+
+proof fn rejecting_three_follows_ping(
+  level: Level,
+  ping: Ping,
+  instrument: Instrument,
+  thresholds: Thresholds,
+) {
+  require level.agrees_with_beams(),
+    level.follows_ping(ping, instrument, thresholds, needs_four: false)
+
+  claim reject_three_beams(level).follows_ping(ping, instrument, thresholds, needs_four: true)
 }

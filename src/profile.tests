@@ -293,10 +293,14 @@ test "a stuck beam on an uneven, leaning head is judged by the largest of the mi
   checked = straighten(ping, strict)
   expect checked.rotor == :no_data
   for at, level in checked.heights {
-    if unchecked.heights[at].flow is :four_beams(_) {
-      expect level.beam_rejections.all(reason => reason == :beams_disagree)
+    before = unchecked.heights[at]
+    if before.flow is :rejected(_) {
+      expect level == before
     } else {
-      expect level == unchecked.heights[at]
+      expect level.flow == :rejected(levels.Rejection { reason: :beams_disagree })
+      for beam, reason in before.beam_rejections {
+        expect level.beam_rejections[beam] == (reason else :beams_disagree)
+      }
     }
   }
 }
