@@ -956,3 +956,62 @@ test "a stuck beam's three-beam height doesn't lower a summary" with scenarios {
       == CommandResult { stdout: east_summary(noon, 2, good: 1) }
   })
 }
+
+const with_code = `"no_reading_m_s":-9.99`
+const coded_ping = example_ping([cell_run(12, "-9.99,-9.99,-9.99,-9.99")])
+
+test "a ping of codes for no reading doesn't count as still water in a summary" with scenarios {
+  good = each(2, 9)
+  var pings = List.filled(good, east_ping(noon))
+  pings.insert(1, at_time(noon, coded_ping))
+  with_site(example_with(with_code), () => {
+    expect summarize("--period 600", pings)
+      == CommandResult { stdout: east_summary(noon, good + 1, good) }
+  })
+}
+
+test "a code for no reading is missing, and a lone one may be filled" with scenarios {
+  patchy = example_ping([
+    cell_run(2),
+    cell_run(1, "0,-9.99,0,-0.684"),
+    cell_run(4),
+    cell_run(2, "0,0.684,0,-9.99"),
+    cell_run(3),
+  ])
+  expect_profiles(example_with(with_code + `,"fill_dropouts":true`), [
+    (coded_ping, example_profile(no_data, [all_rejected("missing"); 6])),
+    (
+      patchy,
+      example_profile(averaged(due_east, used: 5, marked: 1), [
+        four_east,
+        four_east,
+        four_east,
+        three_east,
+        four_east,
+        four_east,
+      ]),
+    ),
+  ])
+}
+
+test "a speed is believed unless it equals no_reading_m_s" with scenarios {
+  sinking = `"east_m_s":0.000,"north_m_s":0.000,"up_m_s":-10.631`
+  site = each(
+    example_text,
+    example_with(`"no_reading_m_s":null`),
+    example_with(`"no_reading_m_s":9.99`),
+    example_with(`"no_reading_m_s":-9.990000001`),
+  )
+  expect_profiles(site, [
+    (coded_ping, example_profile(averaged(sinking, "0.000", used: 5), [four_beams(sinking); 6])),
+  ])
+}
+
+test "a no_reading_m_s that isn't one number is refused by name" with scenarios {
+  value = each("1e999", `"-9.99"`, `"NaN"`, "false", "[-9.99]", `{}`)
+  with_site(example_with("\"no_reading_m_s\":{value}"), () => {
+    refused = run_command("--setup site", input: coded_ping)
+    expect refused.exit_code == 2 and refused.stdout == ""
+    expect refused.stderr.contains(`"screening.no_reading_m_s"`)
+  })
+}
