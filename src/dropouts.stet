@@ -12,20 +12,26 @@ fn bridge(before: Reading, own: Reading, after: Reading) -> Reading {
   })
 }
 
-spec fn is_dropout(ping: Ping, at: Int, beam: Int) -> Bool {
-  ping.cells[at].speed_m_s[beam] is none or ping.cells[at].echo[beam] is none
+spec fn is_dropout(ping: Ping, at: Int, beam: Int, thresholds: Thresholds) -> Bool {
+  screening.lacks_speed(ping.cells[at], beam, thresholds) or ping.cells[at].echo[beam] is none
 }
 
-spec fn is_lone_dropout(ping: Ping, at: Int, beam: Int) -> Bool {
+spec fn is_lone_dropout(ping: Ping, at: Int, beam: Int, thresholds: Thresholds) -> Bool {
   0 < at < ping.cells.size - 1
-    and is_dropout(ping, at, beam)
-    and not is_dropout(ping, at - 1, beam)
-    and not is_dropout(ping, at + 1, beam)
+    and is_dropout(ping, at, beam, thresholds)
+    and not is_dropout(ping, at - 1, beam, thresholds)
+    and not is_dropout(ping, at + 1, beam, thresholds)
 }
 
 // A lone dropout that's clear of the surface, between two readings that screening kept.
-spec fn can_fill(ping: Ping, screened: [[Reading; 4]], at: Int, beam: Int) -> Bool {
-  is_lone_dropout(ping, at, beam)
+spec fn can_fill(
+  ping: Ping,
+  screened: [[Reading; 4]],
+  at: Int,
+  beam: Int,
+  thresholds: Thresholds,
+) -> Bool {
+  is_lone_dropout(ping, at, beam, thresholds)
     and screened[at][beam] is not :rejected(:near_surface)
     and screened[at - 1][beam] is :good(_)
     and screened[at + 1][beam] is :good(_)
@@ -52,7 +58,7 @@ pub fn screen_and_fill(
   claim if screening.screen(ping, instrument, thresholds) returns screened {
     every at in 0..ping.cells.size {
       every beam in 0..4 {
-        if thresholds.fill_dropouts and can_fill(ping, screened, at, beam) {
+        if thresholds.fill_dropouts and can_fill(ping, screened, at, beam, thresholds) {
           is_filled(result[at][beam], ping, at, beam)
         } else {
           identical(result[at][beam], screened[at][beam])
@@ -64,8 +70,8 @@ pub fn screen_and_fill(
   // No speed is made up unasked, across a longer gap or at an end of a beam.
   claim every at in 0..ping.cells.size {
     every beam in 0..4 {
-      if is_dropout(ping, at, beam) and result[at][beam] is :good(_) {
-        thresholds.fill_dropouts and is_lone_dropout(ping, at, beam)
+      if is_dropout(ping, at, beam, thresholds) and result[at][beam] is :good(_) {
+        thresholds.fill_dropouts and is_lone_dropout(ping, at, beam, thresholds)
       }
     }
   }

@@ -68,3 +68,22 @@ pub proof fn bad_speeds_are_ignored(a: Ping, b: Ping, setup: Setup) {
 
   screening.screen_ignores_bad_speeds(a, b, setup.instrument, setup.screening)
 }
+
+// Writing the code for no reading in place of any null speeds makes no difference to any part of a
+// profile.
+pub proof fn code_is_like_null(a: Ping, b: Ping, setup: Setup) {
+  require identical(b, Ping { ..a, cells: b.cells }), a.cells.size == b.cells.size
+  require every at, cell in a.cells {
+    identical(cell.echo, b.cells[at].echo) and every beam in 0..4 {
+      identical(cell.speed_m_s[beam], b.cells[at].speed_m_s[beam])
+        or (cell.speed_m_s[beam] is none
+          and b.cells[at].speed_m_s[beam] == setup.screening.no_reading_m_s)
+    }
+  }
+
+  claim if straighten(a, setup) returns from_a and straighten(b, setup) returns from_b {
+    from_a == from_b
+  }
+
+  bad_speeds_are_ignored(a, b, setup)
+}

@@ -179,6 +179,24 @@ test "what a rejected reading says makes no difference beside a dropout" (
     == straighten(with_dropouts(spoil(clean, faults, wrong_m_s)), filling_site)
 }
 
+test "the code for no reading gives the same profile as null, whatever number it is" (
+  pose: Pose,
+  faults: Faults,
+  gaps: List<(CellNumber, BeamNumber)>,
+  fill_dropouts: Bool,
+) {
+  var with_nulls = spoil(listen(pose, 35, sheared), faults, 0.5), coding = site
+  for (at, beam) in gaps { with_nulls.cells[at].speed_m_s[beam] = none }
+  coding.screening.fill_dropouts = fill_dropouts
+  expected = straighten(with_nulls, coding)
+  for code in [-9.99, 0.0, 20.0, -32.768, 1e308] {
+    var with_codes = copy with_nulls
+    for (at, beam) in gaps { with_codes.cells[at].speed_m_s[beam] = code }
+    coding.screening.no_reading_m_s = code
+    expect straighten(with_codes, coding) == expected
+  }
+}
+
 test "a depth that's too great changes no velocity, if the surface's echo is heard" (
   pose: Pose,
   surface: CellNumber,

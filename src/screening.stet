@@ -49,6 +49,7 @@ pub data Thresholds {
   max_misfit_m_s: Jump? = none,
   max_depth_m: DepthLimit? = none,
   max_tilt_deg: Tilt? = none,
+  no_reading_m_s: F64? = none,  // the speed that the instrument writes when it has none
   fill_dropouts: Bool = false,
 }
 
@@ -506,12 +507,17 @@ spec fn is_near_surface(
   }
 }
 
+// The speed is null, or the instrument's code for that.
+pub spec fn lacks_speed(cell: Cell, beam: Int, thresholds: Thresholds) -> Bool {
+  cell.speed_m_s[beam] is none or cell.speed_m_s[beam] == thresholds.no_reading_m_s
+}
+
 // The first thing that's wrong with a reading, apart from how it compares with others.
-spec fn own_fault(cell: Cell, beam: Int, min_echo: F64, near_surface: Bool) -> Reason? {
+spec fn own_fault(cell: Cell, beam: Int, thresholds: Thresholds, near_surface: Bool) -> Reason? {
   if near_surface { return :near_surface }
-  speed = cell.speed_m_s[beam] else return :missing
-  echo = cell.echo[beam] else return :missing
-  if not (echo >= min_echo) { return :weak_echo }
+  if lacks_speed(cell, beam, thresholds) { return :missing }
+  (some(speed), some(echo)) = (cell.speed_m_s[beam], cell.echo[beam]) else return :missing
+  if not (echo >= thresholds.min_echo) { return :weak_echo }
   if -20.0 <= speed <= 20.0 { none } else { :impossible_speed }
 }
 
@@ -603,7 +609,7 @@ fn screen_cell(
     is_judged(
       result[beam],
       ping.cells[at].speed_m_s[beam],
-      own_fault(ping.cells[at], beam, thresholds.min_echo, near_surface),
+      own_fault(ping.cells[at], beam, thresholds, near_surface),
     )
   }
 
@@ -648,7 +654,7 @@ pub fn screen(ping: Ping, instrument: Instrument, thresholds: Thresholds) -> Lis
       is_judged(
         result[at][beam],
         cell.speed_m_s[beam],
-        own_fault(cell, beam, thresholds.min_echo, near_surface),
+        own_fault(cell, beam, thresholds, near_surface),
       )
     }
   }
@@ -725,7 +731,7 @@ pub proof fn fast_fish_is_rejected(
     (high, low) = if is_faster { (own, other) } else { (other, own) }
     at == fish.0
       or at == fish.1
-      or own_fault(cell, beam, thresholds.min_echo, near_surface) is not none
+      or own_fault(cell, beam, thresholds, near_surface) is not none
       or is_far_above(high, low, thresholds.spike_speed_m_s)
   }
 
@@ -742,7 +748,7 @@ pub proof fn fast_fish_is_rejected(
     is_judged(
       quiet[at][beam],
       cell.speed_m_s[beam],
-      own_fault(cell, beam, thresholds.min_echo, near_surface),
+      own_fault(cell, beam, thresholds, near_surface),
     )
   }
 
@@ -780,9 +786,9 @@ spec fn is_same_or_bad(
   thresholds: Thresholds,
 ) -> Bool {
   near_surface = is_near_surface(a, at, instrument, thresholds)
-  fault = own_fault(a.cells[at], beam, thresholds.min_echo, near_surface)
+  fault = own_fault(a.cells[at], beam, thresholds, near_surface)
   identical(a.cells[at].speed_m_s[beam], b.cells[at].speed_m_s[beam])
-    or (fault == own_fault(b.cells[at], beam, thresholds.min_echo, near_surface)
+    or (fault == own_fault(b.cells[at], beam, thresholds, near_surface)
       and (fault is not none or has_lone_loud_echo(a, at, beam, instrument, thresholds.spike_echo)))
 }
 
