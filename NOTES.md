@@ -1,18 +1,15 @@
 # Notes
 
 ## Open questions
-- Should a lone dropout be filled from a neighbor that's rejected? The ticket for `fill_dropouts` only
-  asks that neither neighbor is a dropout. But the mean would then carry a weak echo, a fish or a reading
-  near the surface into a velocity, against rule 3. So that dropout isn't filled. Nor is one beside an
-  impossible speed, where a code of -32.768 would pass as a good speed of about -16 m/s.
+None.
 
 ## Rules that must always hold
 1. A velocity is never made from fewer than three good beams, and three good beams always give one. Those
    that rule 7 rejects aren't good.
 2. A velocity made from three beams is marked, and no other is.
 3. A weak echo, a fish that README.md's spike rules describe or a reading too near the surface, by the
-   depth or by `surface_rise`, never gets into a velocity, even by interpolation. No echo offset lets a
-   weak echo in, and no dropout is filled from a rejected reading.
+   depth or by `surface_rise`, never gets into a velocity, even by interpolation. Nor does the code for
+   no reading. No echo offset lets a weak echo in, and no dropout is filled beside a rejected reading.
 4. A rejected reading never counts as zero in an average or any other figure, over time or across the
    rotor.
 5. Every height appears exactly once in each profile and each summary, with a value or a reason. A
@@ -32,10 +29,13 @@
 - With `fill_dropouts`, a dropout between two readings that screening kept takes their mean speed, and is
   a good reading in all of these rules. Its own echo may be weak or loud, since nothing of its own is
   used. A dropout that isn't filled keeps its reason.
-- A `fill_dropouts` of `null` is refused, unlike a limit's.
+- A `fill_dropouts` of `null` is refused. For a limit, `surface_rise` or `no_reading_m_s`, it's the same as
+  leaving the field out.
+- `no_reading_m_s` is compared exactly, and only with recorded speeds, so a filled or interpolated speed
+  that happens to equal it is good.
 - Four beams are fitted by least squares. They're rejected for disagreeing only under a misfit limit.
 - A misfit, a depth or a tilt is over its limit from a millionth of a m/s, a metre or a degree above
-  it, whatever the limit's size. A limit or a `surface_rise` that's `null` is the same as none.
+  it, whatever the limit's size.
 - Every reported height counts toward rule 7, whether or not it's in the rotor.
 - A rejected height gives its beams' commonest reason. A tie goes to the first in README.md's table.
 - Each ping is judged alone, so spikes are found across beams and cells, and not across time.

@@ -183,15 +183,16 @@ fn count_clear_cells(ping: Ping, instrument: Instrument, thresholds: Thresholds)
 }
 
 // Judges a reading by its own numbers.
-fn judge(speed: F64?, strength: F64?, min_echo: F64) -> Reading {
+fn judge(speed: F64?, strength: F64?, thresholds: Thresholds) -> Reading {
   (some(speed_m_s), some(echo)) = (speed, strength) else return :rejected(:missing)
-  if not (echo >= min_echo) { return :rejected(:weak_echo) }
+  if speed == thresholds.no_reading_m_s { return :rejected(:missing) }
+  if not (echo >= thresholds.min_echo) { return :rejected(:weak_echo) }
   if not (speed_m_s.abs() <= max_speed_m_s) { return :rejected(:impossible_speed) }
   :good(Sample { speed_m_s, echo })
 }
 
-fn judge_cell(cell: Cell, min_echo: F64) -> [Reading; 4] {
-  by_beam(beam => judge(cell.speed_m_s[beam], cell.echo[beam], min_echo))
+fn judge_cell(cell: Cell, thresholds: Thresholds) -> [Reading; 4] {
+  by_beam(beam => judge(cell.speed_m_s[beam], cell.echo[beam], thresholds))
 }
 
 // An offset is kept apart from its echo, since a sum near 0 wouldn't show how much rounding to
@@ -627,7 +628,7 @@ fn screen_cell(
 
   if at >= clear_cells { return [:rejected(:near_surface); 4] }
 
-  judged = judge_cell(ping.cells[at], thresholds.min_echo)
+  judged = judge_cell(ping.cells[at], thresholds)
   reject_spikes(
     judged,
     beam => is_echo_spike(judged, ping, at, beam, clear_cells, instrument, thresholds),
@@ -756,6 +757,15 @@ pub proof fn fast_fish_is_rejected(
       and quiet[water.0][beam] is :good(_)
       and quiet[water.1][beam] is :good(_) {
     prove identical(ping.cells[fish.0].speed_m_s[beam], some(own.speed_m_s))
+
+    // The other good readings are among those that the fish was required to differ from.
+    prove every at, cell in ping.cells {
+      if quiet[at][beam] is :good(peer) {
+        near_surface = is_near_surface(ping, at, instrument, thresholds)
+        identical(cell.speed_m_s[beam], some(peer.speed_m_s))
+          and own_fault(cell, beam, thresholds, near_surface) is none
+      }
+    }
 
     odd_speed_is_a_spike(quiet, beam, fish, water, is_faster, jump)
   }

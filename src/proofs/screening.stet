@@ -183,8 +183,8 @@ proof fn cell_ignores_bad_speeds(
   )
 
   if at < clear_cells {
-    in_a = judge_cell(a.cells[at], thresholds.min_echo)
-    in_b = judge_cell(b.cells[at], thresholds.min_echo)
+    in_a = judge_cell(a.cells[at], thresholds)
+    in_b = judge_cell(b.cells[at], thresholds)
     prove every beam in 0..4 { is_same_or_bad(a, b, at, beam, instrument, thresholds) }
     prove every beam in 0..4 {
       identical(in_a[beam].sample()?.echo, in_b[beam].sample()?.echo)
