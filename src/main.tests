@@ -1,5 +1,6 @@
 // These tests run the real main on a simulated machine.
 import system { FakeStdin, FakeStdout }
+import unix { SignalKind }
 import server/scenarios { CommandResult, becomes_true, run_command, start_command, write_file }
 
 const setup_text = `{"instrument":{"height_m":0.5,"first_cell_m":1.5,"cell_size_m":1,"beams":[`
@@ -1013,5 +1014,33 @@ test "a no_reading_m_s that isn't one number is refused by name" with scenarios 
     refused = run_command("--setup site", input: coded_ping)
     expect refused.exit_code == 2 and refused.stdout == ""
     expect refused.stderr.contains(`"screening.no_reading_m_s"`)
+  })
+}
+
+const later = "2027-01-08T12:10:00Z"
+
+test "stopping a live feed writes the open period, and drops a line that's partly arrived"
+    with scenarios {
+  (signal, exit_code) = each((SignalKind.int, 130), (SignalKind.term, 143))
+  partial = each("", east_ping(later).first_bytes(200), east_ping(later).trim())
+  with_site(example_text, () => {
+    process = start_command("-s site --period 600")
+    process.type_text(east_ping(noon) + partial)
+    expect process.wait_for_exit(1s) is none
+    process.signal(signal)
+    expect process.wait_for_exit(1s) == exit_code
+    expect (process.stdout(), process.stderr()) == (east_summary(noon, 1, good: 1), "")
+  })
+}
+
+test "a stop writes nothing more if no period is open" with scenarios {
+  (options, input, output) = each(("--period 600", "", ""), ("", east_ping("noon"), east_profile))
+  with_site(example_text, () => {
+    process = start_command("-s site {options}")
+    process.type_text(input)
+    expect process.wait_for_exit(1s) is none
+    process.signal(:int)
+    expect process.wait_for_exit(1s) == 130
+    expect (process.stdout(), process.stderr()) == (output, "")
   })
 }
