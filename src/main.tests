@@ -1044,3 +1044,33 @@ test "a stop writes nothing more if no period is open" with scenarios {
     expect (process.stdout(), process.stderr()) == (output, "")
   })
 }
+
+type Percentile = Int where 0 <= it <= 100
+type Arrival = now | next_period | damaged | blank
+
+test "a stop gives the summaries of just the whole lines that came before it" (
+  arrivals: [Arrival; 6],
+  sent: Percentile,
+  is_ctrl_c: Bool,
+) with scenarios {
+  feed = arrivals
+    .map(arrival => match arrival {
+      :now => noon_ping
+      :next_period => noon_ping.replace(noon, later)
+      :damaged => "damaged\n"
+      :blank => "\n"
+    })
+    .join("")
+  arrived = feed.first_bytes(feed.size * sent / 100)
+  whole_lines = arrived.first_bytes((arrived.find_last('\n') else -1) + 1)
+  with_site(scene: () => {
+    process = start_command("-s site --period 600")
+    process.type_text(arrived)
+    expect process.wait_for_exit(1s) is none
+    process.signal(if is_ctrl_c { :int } else { :term })
+    expect process.wait_for_exit(1s) == if is_ctrl_c { 130 } else { 143 }
+
+    unstopped = run_command("-s site --period 600", input: whole_lines)
+    expect (process.stdout(), process.stderr()) == (unstopped.stdout, unstopped.stderr)
+  })
+}
