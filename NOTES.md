@@ -1,7 +1,10 @@
 # Notes
 
 ## Open questions
-None.
+- Should SIGHUP write the open period too? Only Ctrl-C and SIGTERM were asked for, so closing the terminal
+  of a live feed still loses it.
+- Should a stop give up on a reader that's stuck? That would lose pings, against rule 9, so it waits. Only a
+  second Ctrl-C, or another signal such as SIGKILL, ends it sooner. A second SIGTERM doesn't.
 
 ## Rules that must always hold
 1. A velocity is never made from fewer than three good beams, and three good beams always give one. Those
@@ -18,8 +21,8 @@ None.
 7. With a misfit limit, no velocity comes from four beams that disagree by more than it. Nor does one
    come from three, if at least two of the profile's heights disagree and fewer agree.
 8. A ping that's over the depth or tilt limit gives no velocity, and still lists every height.
-9. With `--period`, every ping that isn't skipped counts in exactly one summary, whose period holds its
-   time. Memory doesn't grow with the number of pings.
+9. With `--period`, every ping that's read and not skipped counts in exactly one summary, whose period
+   holds its time, even after Ctrl-C or SIGTERM. Memory doesn't grow with the number of pings.
 10. Nothing is filled without `fill_dropouts`. Two or more dropouts in a row in one beam are never filled,
     and nor is one in the first or last cell.
 
@@ -53,4 +56,6 @@ None.
   60th second isn't a real time.
 - A skipped line doesn't end a period, whatever its time.
 - If the input can't be read to its end, the pings that were read still get their summary.
+- At Ctrl-C or SIGTERM, a file is left after the ping in hand. Every whole line that was already taken
+  from a pipe or a terminal still counts. A signal that was ignored at startup stays ignored.
 - A tie in `turbulence` or `power_speed_m_s` goes to even, as a mean's does.

@@ -1,10 +1,12 @@
 // straighten --setup SETUP [--period SECONDS [--min-good PERCENT]] [PINGS]
 //
 // Reads a ping from each line, and writes its profile before it waits for the next. With --period,
-// it writes each period's summary instead, as soon as that period ends.
+// it writes each period's summary instead, as soon as that period ends or the program is stopped.
 import cli
 import io
 import json
+import sockets
+import tasks
 import ./period { InvalidTime, Period }
 import ./ping { Ping }
 import ./profile
@@ -35,7 +37,13 @@ data OutputLost { what: LogLine, cause: io.Error }
 // the rest of a deployment, so it's reported and skipped.
 fn each_ping(take input: io.Reader, handle: fn(Ping) fails InvalidTime | OutputLost) -> Bool {
   var line_number = 0, all_read = true
+  is_file = input.size() is not none
+  canceled = io.Error { path: input.name, reason: :canceled }
   input.each_line(line => {
+    // A signal fails the next read. The lines that were already taken from a feed can't be had
+    // again, so they're handled first. A file keeps its own, so there's no need to wait for them.
+    if is_file and not tasks.yield_now() { fail canceled }
+
     line_number += 1
     if line.trim().is_empty() { return }
     handle(ping.parse(line)) catch e {
@@ -57,7 +65,11 @@ fn write_profiles(take input: io.Reader, chosen: Setup) -> Bool {
 
 fn write_summary(ended: Summary?) {
   output = json.encode(ended else return) + "\n"
-  io.write_stdout(output) catch cause { fail OutputLost { what: "summary", cause } }
+
+  // Its pings are nowhere else, so a signal mustn't cut it short.
+  tasks.uncanceled(forever, () => io.write_stdout(output)) catch cause {
+    fail OutputLost { what: "summary", cause }
+  }
 }
 
 fn write_summaries(take input: io.Reader, take summarizer: Summarizer) -> Bool {
@@ -73,9 +85,19 @@ fn write_summaries(take input: io.Reader, take summarizer: Summarizer) -> Bool {
 }
 
 fn filter(options: Options, chosen: Setup) -> Bool {
-  input = io.reader_or_stdin(options.pings?.path())
-  length = options.period else return write_profiles(input, chosen)
-  write_summaries(input, Summarizer(chosen, length, options.min_good else default_min_good))
+  path = options.pings?.path()
+  length = options.period else return write_profiles(io.reader_or_stdin(path), chosen)
+  summarizer = Summarizer(chosen, length, options.min_good else default_min_good)
+
+  // The last summary gets as long as its reader needs. A second Ctrl-C ends the program at once.
+  (all_read, received) = sockets.until_signal([:int, :term], forever, () => {
+    write_summaries(io.reader_or_stdin(path), summarizer) catch io.Error { reason: :canceled, .. } {
+      false
+    }
+  })
+
+  if received is some(signal) { Signals.exit_with_signal(signal) }
+  all_read
 }
 
 fn main() -> u8 {
