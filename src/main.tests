@@ -1074,3 +1074,27 @@ test "a stop gives the summaries of just the whole lines that came before it" (
     expect (process.stdout(), process.stderr()) == (unstopped.stdout, unstopped.stderr)
   })
 }
+
+test "a leap second before the year 0000 is skipped, and costs no other ping" with scenarios {
+  message = `"time": must be a real date and time like 2027-01-08T12:00:00Z`
+  pings = [
+    east_ping(noon),
+    east_ping("0000-01-01T00:59:60+01:00"),
+    east_ping("2027-01-08T12:00:01Z"),
+  ]
+  with_site(example_text, () => {
+    expect summarize("--period 600", pings) == CommandResult {
+      exit_code: 1,
+      stdout: east_summary(noon, 2, good: 2),
+      stderr: "straighten: skipped line 2: {message}\n",
+    }
+  })
+}
+
+test "the leap second at the end of 9999 counts in that day's last period" with scenarios {
+  pings = [east_ping("9999-12-31T23:59:59Z"), east_ping("9999-12-31T23:59:60Z")]
+  with_site(example_text, () => {
+    expect summarize("--period 600", pings)
+      == CommandResult { stdout: east_summary("9999-12-31T23:50:00Z", 2, good: 2) }
+  })
+}
