@@ -20,6 +20,9 @@ pub InvalidTime is Shown {
 
 // Returns the second that a time is in.
 pub fn parse_time(text: Str) -> Second {
+  // No text can stop a run.
+  claim never panics
+
   stamp = Timestamp.parse(text) catch _ { fail InvalidTime {} }
 
   // The library also takes looser spellings, such as a space for the T or an offset of -04.

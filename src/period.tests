@@ -51,9 +51,37 @@ test "any other text isn't a time" {
 
 type OffsetMinutes = Int where -1439 <= it <= 1439
 
-test "any time reads back, in any zone" (second: Second, minutes: OffsetMinutes) {
-  local = Second.of(second + minutes * 60) else return
+// Returns none if the local time is outside the years 0 to 9999.
+fn in_zone(second: Int, minutes: OffsetMinutes) -> Text? {
+  local = try Second.of(second + minutes * 60)
   sign = if minutes < 0 { "-" } else { "+" }
   zone = "{sign}{(minutes.abs() / 60).zero_pad(2)}:{(minutes.abs() % 60).zero_pad(2)}"
-  expect parse_time("{timestamp(local)}".replace("Z", zone)) == second
+  "{timestamp(local)}".replace("Z", zone)
+}
+
+test "any time reads back, in any zone" (second: Second, minutes: OffsetMinutes) {
+  text = in_zone(second, minutes) else return
+  expect parse_time(text) == second
+}
+
+type Year = Int where 0 <= it <= 9999
+
+test "a 60th second counts with the 59th just if it ends a half year that's in range, in any zone" (
+  year: Year,
+  minutes: OffsetMinutes,
+) {
+  halves = [year, 9999].flat_map(one => ["06-30", "12-31"].map(day => "{one.zero_pad(4)}-{day}"))
+  half_ends = halves.map(day => Int(parse_time("{day}T23:59:59Z")))
+  before_year_0 = parse_time("0000-01-01T00:00:00Z") - 1
+  for end in half_ends + [before_year_0] {
+    for shift in [0, -60, 60, -3600, -86_400, 86_400] {
+      plain = in_zone(end + shift, minutes) else continue
+      text = "{plain[..17]}60{plain[19..]}"
+      if half_ends.has(end + shift) {
+        expect parse_time(text) == end + shift
+      } else {
+        expect parse_time(text) fails InvalidTime {}
+      }
+    }
+  }
 }
