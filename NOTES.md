@@ -52,8 +52,8 @@
   is refused.
 - With `--period`, a time has a capital `T`, and ends in a capital `Z` or an offset with a colon and
   minutes. In UTC, it's in the years 0000 to 9999.
-- A leap second, 23:59:60 UTC on June 30 or December 31, counts in that day's last period. Any other
-  60th second isn't a real time.
+- A leap second, 23:59:60 UTC on June 30 or December 31, counts in that day's last period, if that day
+  is in those years. Any other 60th second isn't a real time.
 - A skipped line doesn't end a period, whatever its time.
 - If the input can't be read to its end, the pings that were read still get their summary.
 - At Ctrl-C or SIGTERM, a file is left after the ping in hand. Every whole line that was already taken

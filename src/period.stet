@@ -18,20 +18,23 @@ pub InvalidTime is Shown {
   }
 }
 
-// Returns the second that a time is in.
+// Returns the second that a time is in. A leap second counts with the one before it.
 pub fn parse_time(text: Str) -> Second {
   // No text can stop a run.
   claim never panics
 
-  stamp = Timestamp.parse(text) catch _ { fail InvalidTime {} }
+  // The library knows where a leap second may be. But it reads one as the next day's first, which
+  // may be across an end of the calendar, so the range goes by the second before it.
+  _ = Timestamp.parse(text) catch e {
+    if e is :malformed { fail InvalidTime {} }
+  }
 
-  // The library also takes looser spellings, such as a space for the T or an offset of -04.
+  stamp = Timestamp.parse(text.replace(":60", ":59")) catch _ { fail InvalidTime {} }
+
+  // It also takes looser spellings, such as a space for the T or an offset of -04.
   has_full_zone = text.ends_with("Z") or text[text.size - 3] == ':'
   if text[10] != 'T' or not has_full_zone { fail InvalidTime {} }
-
-  // It reads a leap second as the next day's first, but that day's periods don't hold it.
-  is_leap_second = text[17] == '6'
-  stamp.to_parts().0 - if is_leap_second { 1 } else { 0 }
+  stamp.to_parts().0
 }
 
 // Returns the start of the period that holds a second.
