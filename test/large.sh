@@ -62,3 +62,19 @@ expect_rejected() {
 
 expect_rejected 's/-0.684/0/g' beams_disagree
 expect_rejected 's/"roll_deg":0/"roll_deg":1/' too_tilted
+
+# The surface's echo and a code for no reading cost what the depth and null would.
+sed 's/"min_echo"/"surface_rise": 40, "no_reading_m_s": -9.99, &/' filling.json > watchful.json
+sed 's/null/-9.99/g' patchy | "$PROGRAM" --setup watchful.json > coded
+"$PROGRAM" --setup filling.json patchy | cmp - coded
+
+tr '}' '\n' < large | awk 'NR > 100000 { sub(/90,90,90,90/, "210,210,210,210") }
+  NF { printf "%s}", $0 }' | "$PROGRAM" --setup watchful.json > heard
+sed 's/"depth_m":11000/"depth_m":104.6/' large | "$PROGRAM" --setup watchful.json |
+  sed 's/above_surface/near_surface/g' | cmp - heard
+
+# A stuck beam is caught even where another has dropped out.
+sed -e 's/-0.684/0/g' -e 's/null,null,null,null/null,0.684,0,0/g' patchy |
+  "$PROGRAM" --setup limited.json > out
+grep -qF '["missing","beams_disagree","beams_disagree","beams_disagree"]' out
+test "$(tr ',' '\n' < out | grep -cF '"reason":"beams_disagree"')" = 200001
