@@ -160,10 +160,6 @@ proof fn surface_ignores_speeds(a: Ping, b: Ping, instrument: Instrument, thresh
   require every at in 0..a.cells.size { identical(a.cells[at].echo, b.cells[at].echo) }
 
   claim count_clear_cells(a, instrument, thresholds) == count_clear_cells(b, instrument, thresholds)
-
-  prove every at in 0..a.cells.size {
-    has_surface_echo(a, at, thresholds) == has_surface_echo(b, at, thresholds)
-  }
 }
 
 proof fn cell_ignores_bad_speeds(
@@ -188,15 +184,11 @@ proof fn cell_ignores_bad_speeds(
     prove every beam in 0..4 { is_same_or_bad(a, b, at, beam, instrument, thresholds) }
     prove every beam in 0..4 {
       identical(in_a[beam].sample()?.echo, in_b[beam].sample()?.echo)
-    } by {
-      cases beam
     }
 
     prove every beam in 0..4 {
       identical(in_a[beam], in_b[beam])
         or is_echo_spike(in_a, a, at, beam, clear_cells, instrument, thresholds)
-    } by {
-      cases beam
     }
 
     prove every beam in 0..4 {
