@@ -759,11 +759,19 @@ pub proof fn fast_fish_is_rejected(
     prove identical(ping.cells[fish.0].speed_m_s[beam], some(own.speed_m_s))
 
     // The other good readings are among those that the fish was required to differ from.
-    prove every at, cell in ping.cells {
-      if quiet[at][beam] is :good(peer) {
-        near_surface = is_near_surface(ping, at, instrument, thresholds)
-        identical(cell.speed_m_s[beam], some(peer.speed_m_s))
-          and own_fault(cell, beam, thresholds, near_surface) is none
+    prove every at, cell in quiet {
+      if at != fish.0 and at != fish.1 and cell[beam] is :good(peer) {
+        if is_faster {
+          is_over(own.speed_m_s, peer.speed_m_s, jump)
+        } else {
+          is_over(peer.speed_m_s, own.speed_m_s, jump)
+        }
+      }
+    } by {
+      near_surface = is_near_surface(ping, at, instrument, thresholds)
+      prove if cell[beam] is :good(peer) {
+        identical(ping.cells[at].speed_m_s[beam], some(peer.speed_m_s))
+          and own_fault(ping.cells[at], beam, thresholds, near_surface) is none
       }
     }
 
