@@ -1,7 +1,8 @@
 // Bridges a gap of one cell in a beam, if the setup asks for that.
 import ./geometry { Instrument, by_beam }
 import ./ping { Ping }
-import ./screening { Reading, Sample, Thresholds }
+import ./screening { Reading, Sample }
+import ./screening/settings { Settings }
 
 // Both neighbors have to be good, or half of a rejected speed would get into a velocity.
 fn bridge(before: Reading, own: Reading, after: Reading) -> Reading {
@@ -12,15 +13,15 @@ fn bridge(before: Reading, own: Reading, after: Reading) -> Reading {
   })
 }
 
-spec fn is_dropout(ping: Ping, at: Int, beam: Int, thresholds: Thresholds) -> Bool {
-  screening.lacks_speed(ping.cells[at], beam, thresholds) or ping.cells[at].echo[beam] is none
+spec fn is_dropout(ping: Ping, at: Int, beam: Int, settings: Settings) -> Bool {
+  screening.lacks_speed(ping.cells[at], beam, settings) or ping.cells[at].echo[beam] is none
 }
 
-spec fn is_lone_dropout(ping: Ping, at: Int, beam: Int, thresholds: Thresholds) -> Bool {
+spec fn is_lone_dropout(ping: Ping, at: Int, beam: Int, settings: Settings) -> Bool {
   0 < at < ping.cells.size - 1
-    and is_dropout(ping, at, beam, thresholds)
-    and not is_dropout(ping, at - 1, beam, thresholds)
-    and not is_dropout(ping, at + 1, beam, thresholds)
+    and is_dropout(ping, at, beam, settings)
+    and not is_dropout(ping, at - 1, beam, settings)
+    and not is_dropout(ping, at + 1, beam, settings)
 }
 
 // A lone dropout that's clear of the surface, between two readings that screening kept.
@@ -29,9 +30,9 @@ spec fn can_fill(
   screened: [[Reading; 4]],
   at: Int,
   beam: Int,
-  thresholds: Thresholds,
+  settings: Settings,
 ) -> Bool {
-  is_lone_dropout(ping, at, beam, thresholds)
+  is_lone_dropout(ping, at, beam, settings)
     and screened[at][beam] is not :rejected(:near_surface)
     and screened[at - 1][beam] is :good(_)
     and screened[at + 1][beam] is :good(_)
@@ -50,15 +51,15 @@ spec fn is_filled(reading: Reading, ping: Ping, at: Int, beam: Int) -> Bool {
 pub fn screen_and_fill(
   ping: Ping,
   instrument: Instrument,
-  thresholds: Thresholds,
+  settings: Settings,
 ) -> List<[Reading; 4]> {
   claim result.size == ping.cells.size
 
   // Each dropout that can be filled is, and every other reading is as screening left it.
-  claim if screening.screen(ping, instrument, thresholds) returns screened {
+  claim if screening.screen(ping, instrument, settings) returns screened {
     every at in 0..ping.cells.size {
       every beam in 0..4 {
-        if thresholds.fill_dropouts and can_fill(ping, screened, at, beam, thresholds) {
+        if settings.fill_dropouts and can_fill(ping, screened, at, beam, settings) {
           is_filled(result[at][beam], ping, at, beam)
         } else {
           identical(result[at][beam], screened[at][beam])
@@ -70,14 +71,14 @@ pub fn screen_and_fill(
   // No speed is made up unasked, across a longer gap or at an end of a beam.
   claim every at in 0..ping.cells.size {
     every beam in 0..4 {
-      if is_dropout(ping, at, beam, thresholds) and result[at][beam] is :good(_) {
-        thresholds.fill_dropouts and is_lone_dropout(ping, at, beam, thresholds)
+      if is_dropout(ping, at, beam, settings) and result[at][beam] is :good(_) {
+        settings.fill_dropouts and is_lone_dropout(ping, at, beam, settings)
       }
     }
   }
 
-  cells = screening.screen(ping, instrument, thresholds)
-  if not thresholds.fill_dropouts { return cells }
+  cells = screening.screen(ping, instrument, settings)
+  if not settings.fill_dropouts { return cells }
   List.filled_by(cells.size, at => {
     if at == 0 or at == cells.size - 1 { return cells[at] }
     by_beam(beam => bridge(cells[at - 1][beam], cells[at][beam], cells[at + 1][beam]))

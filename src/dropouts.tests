@@ -1,8 +1,8 @@
 import random
 import ./fixtures { instrument, steady_ping }
-import ./screening { Reason }
+import ./reasons { Reason }
 
-const filling = Thresholds { ..fixtures.thresholds, fill_dropouts: true }
+const filling = Settings { ..fixtures.usual, fill_dropouts: true }
 
 type Outcome = speed(F64) | lost(Reason)
 
@@ -20,8 +20,8 @@ fn ping_with(speeds: [F64?]) -> Ping {
   ping
 }
 
-fn first_beam(ping: Ping, thresholds: Thresholds = filling) -> List<Outcome> {
-  screen_and_fill(ping, instrument, thresholds).map(cell => outcome(cell[0]))
+fn first_beam(ping: Ping, settings: Settings = filling) -> List<Outcome> {
+  screen_and_fill(ping, instrument, settings).map(cell => outcome(cell[0]))
 }
 
 const missing = Outcome.lost(:missing)
@@ -32,7 +32,7 @@ expect first_beam(ping_with([none])) == [missing]
 test "a lone dropout takes its neighbors' unrounded mean, but only if the setup asks" {
   ping = ping_with([0.0, none, 0.001])
   expect first_beam(ping) == [:speed(0.0), :speed(0.0005), :speed(0.001)]
-  expect first_beam(ping, fixtures.thresholds) == [:speed(0.0), missing, :speed(0.001)]
+  expect first_beam(ping, fixtures.usual) == [:speed(0.0), missing, :speed(0.001)]
 }
 
 test "a dropout's own speed or echo makes no difference" {
@@ -84,8 +84,7 @@ test "a filled speed neither makes a spike nor hides one, as a recorded one woul
 
 // README.md's rule for one beam, which finds the dropouts and their means in the ping itself.
 fn model_beam(ping: Ping, beam: Int) -> List<Outcome> {
-  unfilled =
-    screening.screen(ping, instrument, fixtures.thresholds).map(cell => outcome(cell[beam]))
+  unfilled = screening.screen(ping, instrument, fixtures.usual).map(cell => outcome(cell[beam]))
   recorded =
     ping.cells.map(cell => if cell.echo[beam] is none { none } else { cell.speed_m_s[beam] })
   var expected = unfilled

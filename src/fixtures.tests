@@ -1,9 +1,9 @@
 // An instrument and a ping for tests to start from.
 import ./geometry { Beam, Distance, Instrument }
 import ./ping { Cell, Ping }
-import ./screening { Thresholds }
+import ./screening/settings { Settings }
 
-pub const thresholds = Thresholds { min_echo: 50.0, spike_echo: 30.0 }
+pub const usual = Settings { min_echo: 50.0, spike_echo: 30.0 }
 
 // The beams point forward, right, backward and left. Cell n reaches from n + 1 to n + 2 metres.
 pub const instrument = Instrument {

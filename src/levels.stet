@@ -7,7 +7,9 @@ import ./heights { Height }
 import ./layer { Current, Layer }
 import ./ping { Ping }
 import ./power
-import ./screening { Jump, Reading, Reason, Sample, Thresholds }
+import ./reasons { Reason }
+import ./screening { Reading, Sample }
+import ./screening/settings { Positive, Settings }
 import ./velocity { BeamSpeed, Velocity }
 
 pub data Rejection { reason: Reason }
@@ -101,7 +103,7 @@ spec fn Level.is_all_rejected(self, reason: Reason) -> Bool {
 
 // There are four speeds, and one is too far from what the flow that's fitted to them has along its
 // beam.
-spec fn has_misfit(speeds: [BeamSpeed], max_misfit_m_s: Jump?) -> Bool {
+spec fn has_misfit(speeds: [BeamSpeed], max_misfit_m_s: Positive?) -> Bool {
   speeds.size == 4 and max_misfit_m_s is some(limit) and any beam in speeds {
     fitted_m_s = beam.direction.dot(velocity.fit_unrounded(speeds))
     not screening.is_within_limit((beam.speed_m_s - fitted_m_s).abs(), limit)
@@ -120,7 +122,7 @@ spec fn Level.is_made_from(
   self,
   readings: [Reading; 4],
   directions: [Vector; 4],
-  max_misfit_m_s: Jump?,
+  max_misfit_m_s: Positive?,
   needs_four: Bool,
 ) -> Bool {
   speeds = good_speeds(readings, directions)
@@ -156,7 +158,7 @@ spec fn Level.follows_screening(
   depth_m: F64,
   instrument: Instrument,
   directions: [Vector; 4],
-  max_misfit_m_s: Jump?,
+  max_misfit_m_s: Positive?,
   needs_four: Bool,
 ) -> Bool {
   due = by_beam(beam => {
@@ -175,17 +177,17 @@ pub spec fn Level.follows_ping(
   self,
   ping: Ping,
   instrument: Instrument,
-  thresholds: Thresholds,
+  settings: Settings,
   needs_four: Bool,
 ) -> Bool {
-  if screening.is_too_deep(ping, thresholds) { return @is_all_rejected(:impossible_depth) }
-  if screening.is_too_tilted(ping, thresholds) { return @is_all_rejected(:too_tilted) }
+  if screening.is_too_deep(ping, settings) { return @is_all_rejected(:impossible_depth) }
+  if screening.is_too_tilted(ping, settings) { return @is_all_rejected(:too_tilted) }
   @follows_screening(
-    dropouts.screen_and_fill(ping, instrument, thresholds),
+    dropouts.screen_and_fill(ping, instrument, settings),
     ping.depth_m,
     instrument,
     aim(ping, instrument),
-    thresholds.max_misfit_m_s,
+    settings.max_misfit_m_s,
     needs_four,
   )
 }
@@ -214,14 +216,14 @@ fn read_beam(cells: [[Reading; 4]], beam: Int, position: F64) -> Reading {
 fn commonest(rejections: [Reason?]) -> Reason {
   claim if rejections.any(found => found is not none) { rejections.has(result) }
 
-  screening.commonest_reason(reason => rejections.count(found => found == reason))
+  reasons.commonest(reason => rejections.count(found => found == reason))
 }
 
 fn reject_all_beams(height_m: Height, reason: Reason) -> Level {
   Level { height_m, flow: :rejected(Rejection { reason }), beam_rejections: [reason; 4] }
 }
 
-fn beams_agree(beams: [BeamSpeed], max_misfit_m_s: Jump?) -> Bool {
+fn beams_agree(beams: [BeamSpeed], max_misfit_m_s: Positive?) -> Bool {
   proved require beams.size == 4
 
   claim result == not has_misfit(beams, max_misfit_m_s)
@@ -236,7 +238,7 @@ fn combine(
   height_m: Height,
   readings: [Reading; 4],
   directions: [Vector; 4],
-  max_misfit_m_s: Jump?,
+  max_misfit_m_s: Positive?,
 ) -> Level {
   claim result.height_m == height_m and result.agrees_with_beams()
   claim result.is_made_from(readings, directions, max_misfit_m_s, needs_four: false)
@@ -284,7 +286,7 @@ fn measure_level(
   depth_m: F64,
   instrument: Instrument,
   directions: [Vector; 4],
-  max_misfit_m_s: Jump?,
+  max_misfit_m_s: Positive?,
 ) -> Level {
   claim result.height_m == height_m and result.agrees_with_beams()
   claim result.follows_screening(
@@ -334,30 +336,30 @@ pub fn measure(
   ping: Ping,
   heights: [Height],
   instrument: Instrument,
-  thresholds: Thresholds,
+  settings: Settings,
 ) -> List<Level> {
   claim result.size == heights.size
   claim every at, level in result { level.height_m == heights[at] and level.agrees_with_beams() }
   claim every level in result {
-    level.follows_ping(ping, instrument, thresholds, needs_four: mostly_disagree(result))
+    level.follows_ping(ping, instrument, settings, needs_four: mostly_disagree(result))
   }
 
-  if screening.ping_fault(ping, thresholds) is some(reason) {
+  if screening.ping_fault(ping, settings) is some(reason) {
     return heights.map(height_m => reject_all_beams(height_m, reason))
   }
 
-  cells = dropouts.screen_and_fill(ping, instrument, thresholds)
+  cells = dropouts.screen_and_fill(ping, instrument, settings)
   directions = aim(ping, instrument)
   measured = heights.map(height_m => {
-    measure_level(height_m, cells, ping.depth_m, instrument, directions, thresholds.max_misfit_m_s)
+    measure_level(height_m, cells, ping.depth_m, instrument, directions, settings.max_misfit_m_s)
   })
 
   spec unchecked = measured
   checked = cross_check(measured)
   prove every at, level in checked {
-    level.follows_ping(ping, instrument, thresholds, needs_four: mostly_disagree(checked))
+    level.follows_ping(ping, instrument, settings, needs_four: mostly_disagree(checked))
   } by {
-    rejecting_three_follows_ping(unchecked[at], ping, instrument, thresholds)
+    rejecting_three_follows_ping(unchecked[at], ping, instrument, settings)
   }
 
   checked
@@ -367,10 +369,10 @@ proof fn rejecting_three_follows_ping(
   level: Level,
   ping: Ping,
   instrument: Instrument,
-  thresholds: Thresholds,
+  settings: Settings,
 ) {
   require level.agrees_with_beams(),
-    level.follows_ping(ping, instrument, thresholds, needs_four: false)
+    level.follows_ping(ping, instrument, settings, needs_four: false)
 
-  claim reject_three_beams(level).follows_ping(ping, instrument, thresholds, needs_four: true)
+  claim reject_three_beams(level).follows_ping(ping, instrument, settings, needs_four: true)
 }

@@ -1,10 +1,10 @@
 import vectors { vec3 }
-import ./fixtures { instrument, steady_ping, thresholds }
+import ./fixtures { instrument, steady_ping, usual }
 
 const steady = Velocity { east_m_s: 2, north_m_s: 1, up_m_s: 0 }
 
 fn level_at(height_m: Height, ping: Ping) -> Level {
-  measure(ping, [height_m], instrument, thresholds)[0]
+  measure(ping, [height_m], instrument, usual)[0]
 }
 
 fn flow_at(height_m: Height, ping: Ping) -> Flow { level_at(height_m, ping).flow }
@@ -62,7 +62,7 @@ test "an instrument that has fallen over measures nothing" {
 
 test "the heading offset is added to the heading" {
   offset = Instrument { ..instrument, heading_offset_deg: -17.0 }
-  levels = measure(Ping { ..steady_ping(9), heading_deg: 107.0 }, [5], offset, thresholds)
+  levels = measure(Ping { ..steady_ping(9), heading_deg: 107.0 }, [5], offset, usual)
   expect levels[0].velocity() == Velocity { east_m_s: 1, north_m_s: -2, up_m_s: 0 }
 }
 
@@ -86,7 +86,7 @@ test "the fastest readings on the narrowest head still give a velocity" {
   var narrow = instrument, ping = steady_ping(1)
   narrow.beams = by_beam(beam => geometry.Beam { ..instrument.beams[beam], slant_deg: 4.061 })
   for edit speed in ping.cells[0].speed_m_s { speed = each(20.0, -20.0) }
-  found = measure(ping, [2], narrow, thresholds)[0].velocity() else panic("there's no velocity")
+  found = measure(ping, [2], narrow, usual)[0].velocity() else panic("there's no velocity")
   expect found.horizontal_speed() < 400
 }
 
@@ -97,7 +97,7 @@ test "no height within the waves' reach has a velocity" (
 ) {
   long = Instrument { ..instrument, cell_size_m: 100.0 }
   loud = Ping { ..ping, cells: steady_ping(200).cells }
-  level = measure(loud, [height_m], long, Thresholds { ..thresholds, surface_margin_m })[0]
+  level = measure(loud, [height_m], long, Settings { ..usual, surface_margin_m })[0]
   if F64(height_m) > ping.depth_m - surface_margin_m { expect level.velocity() is none }
 }
 
@@ -132,11 +132,11 @@ test "an instrument on its side has no velocity at its own height" {
   beams = by_beam(beam => geometry.Beam { ..instrument.beams[beam], slant_deg: 20.0 })
   unblanked = Instrument { ..instrument, beams, first_cell_m: 0.5 }
   ping = Ping { ..steady_ping(9), roll_deg: 90.0 }
-  expect measure(ping, [0.5], unblanked, thresholds)[0].flow == rejected(:out_of_range)
+  expect measure(ping, [0.5], unblanked, usual)[0].flow == rejected(:out_of_range)
 }
 
-fn checked_flow_at(height_m: Height, ping: Ping, max_misfit_m_s: Jump) -> Flow {
-  measure(ping, [height_m], instrument, Thresholds { ..thresholds, max_misfit_m_s })[0].flow
+fn checked_flow_at(height_m: Height, ping: Ping, max_misfit_m_s: Positive) -> Flow {
+  measure(ping, [height_m], instrument, Settings { ..usual, max_misfit_m_s })[0].flow
 }
 
 // On this head, each misfit is a quarter of one beam's error.

@@ -7,6 +7,7 @@ import ./geometry { Beam, Instrument, Vector }
 import ./heights { Heights }
 import ./ping { Cell }
 import ./rotor { Rotor }
+import ./screening/settings { Settings }
 import ./velocity { Velocity }
 
 // The head is uneven, so that symmetry can't hide a swapped beam or sign.
@@ -20,7 +21,7 @@ const site = Setup {
       Beam { slant_deg: 19.0, azimuth_deg: 228.0 },
     ],
   },
-  screening: fixtures.thresholds,
+  screening: fixtures.usual,
   heights: Heights { lowest_m: 0, highest_m: 30, step_m: 0.5 },
   rotor: Rotor { hub_height_m: 12, diameter_m: 16 },
 }
@@ -147,10 +148,7 @@ test "what a rejected reading says makes no difference" (
     == straighten(spoil(clean, faults, F64(wrong_cm_s % 2000) / 100.0), site)
 }
 
-const filling_site = Setup {
-  ..site,
-  screening: screening.Thresholds { ..site.screening, fill_dropouts: true },
-}
+const filling_site = Setup { ..site, screening: Settings { ..site.screening, fill_dropouts: true } }
 
 // Every other cell of each beam loses its speed, apart from the first and the last.
 fn with_dropouts(take ping: Ping) -> Ping {

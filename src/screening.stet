@@ -1,33 +1,10 @@
 // Decides which readings can be trusted.
-import json { Json }
-import ./geometry { Distance, Instrument, Tilt, by_beam, tilt_deg }
+import ./geometry { Instrument, by_beam, tilt_deg }
 import ./ping { Cell, Ping }
+import ./reasons { Reason }
+import ./screening/settings { Positive, Settings }
 
 part proofs/screening
-
-// Why there's no value. Where several reasons apply equally, the first of them is given.
-pub type Reason =
-  | impossible_depth
-  | too_tilted
-  | above_surface
-  | near_surface
-  | out_of_range
-  | missing
-  | weak_echo
-  | impossible_speed
-  | spike
-  | beams_disagree
-  | too_few_pings  // only in a summary
-
-pub Reason is Json
-
-pub fn commonest_reason(count: fn(Reason) -> Int) -> Reason {
-  claim every other: Reason {
-    count(other) < count(result) or count(other) == count(result) and Int(result) <= Int(other)
-  }
-
-  Reason.all.min_by(reason => -count(reason)) else panic("there are reasons")
-}
 
 pub data Sample { speed_m_s: F64, echo: F64 }
 pub type Reading = good(Sample) | rejected(Reason)
@@ -35,25 +12,6 @@ pub type Reading = good(Sample) | rejected(Reason)
 fn Reading.sample(self) -> Sample? {
   if self is :good(sample) { sample } else { none }
 }
-
-pub type Jump = F64 where it > 0.0, "must be above 0"
-pub type DepthLimit = F64 where 0.0 < it <= 11_000.0, "must be above 0 and at most 11000"
-
-// Echoes are in the instrument's own units, so their thresholds have no default.
-pub data Thresholds {
-  min_echo: F64,
-  spike_echo: Jump,
-  spike_speed_m_s: Jump = 1.0,
-  surface_margin_m: Distance = 0.0,  // how far wave troughs reach below the ping's depth
-  surface_rise: Jump? = none,        // how much louder than the water below it the surface is
-  max_misfit_m_s: Jump? = none,
-  max_depth_m: DepthLimit? = none,
-  max_tilt_deg: Tilt? = none,
-  no_reading_m_s: F64? = none,  // the speed that the instrument writes when it has none
-  fill_dropouts: Bool = false,
-}
-
-pub Thresholds is Json
 
 // This is about twice the fastest tidal race. Instruments write such speeds, often -32.768 or 9999,
 // to mean that they have no reading.
@@ -98,22 +56,22 @@ pub fn is_within_limit(value: F64, limit: F64) -> Bool {
   is_over(limit, value, -1e-6)
 }
 
-pub spec fn is_too_deep(ping: Ping, thresholds: Thresholds) -> Bool {
-  thresholds.max_depth_m is some(limit) and not is_within_limit(ping.depth_m, limit)
+pub spec fn is_too_deep(ping: Ping, settings: Settings) -> Bool {
+  settings.max_depth_m is some(limit) and not is_within_limit(ping.depth_m, limit)
 }
 
-pub spec fn is_too_tilted(ping: Ping, thresholds: Thresholds) -> Bool {
-  thresholds.max_tilt_deg is some(limit)
+pub spec fn is_too_tilted(ping: Ping, settings: Settings) -> Bool {
+  settings.max_tilt_deg is some(limit)
     and not is_within_limit(tilt_deg(ping.pitch_deg, ping.roll_deg), limit)
 }
 
 // Returns why none of a ping can be trusted, if that's so.
-pub fn ping_fault(ping: Ping, thresholds: Thresholds) -> Reason? {
-  if thresholds.max_depth_m is some(limit) and not is_within_limit(ping.depth_m, limit) {
+pub fn ping_fault(ping: Ping, settings: Settings) -> Reason? {
+  if settings.max_depth_m is some(limit) and not is_within_limit(ping.depth_m, limit) {
     return :impossible_depth
   }
 
-  max_tilt_deg = try thresholds.max_tilt_deg
+  max_tilt_deg = try settings.max_tilt_deg
   if is_within_limit(tilt_deg(ping.pitch_deg, ping.roll_deg), max_tilt_deg) {
     none
   } else {
@@ -123,9 +81,9 @@ pub fn ping_fault(ping: Ping, thresholds: Thresholds) -> Reason? {
 
 // Some of a beam's sound leaks straight up, and its echo from the surface drowns every cell that
 // reaches farther than the surface is. That distance doesn't depend on slant or tilt.
-fn is_past_depth(cell: Int, depth_m: F64, instrument: Instrument, thresholds: Thresholds) -> Bool {
+fn is_past_depth(cell: Int, depth_m: F64, instrument: Instrument, settings: Settings) -> Bool {
   far_edge = instrument.first_cell_m + (F64(cell) + 0.5) * instrument.cell_size_m
-  is_over(instrument.height_m + far_edge + thresholds.surface_margin_m, depth_m, 0.0)
+  is_over(instrument.height_m + far_edge + settings.surface_margin_m, depth_m, 0.0)
 }
 
 pub type Millimetres = Int where 0 <= it <= 11_000_000
@@ -136,7 +94,7 @@ pub type CellNumber = Int where 0 <= it <= 11_000_000  // more 1 mm cells would 
 pub proof fn near_surface_is_exact(
   cell: CellNumber,
   instrument: Instrument,
-  thresholds: Thresholds,
+  settings: Settings,
   depth: Millimetres,
   height: Millimetres,
   first: Millimetres,
@@ -144,21 +102,20 @@ pub proof fn near_surface_is_exact(
   margin: Millimetres,
 ) {
   require instrument.height_m == F64(height) / 1e3, instrument.first_cell_m == F64(first) / 1e3
-  require instrument.cell_size_m == F64(size) / 1e3,
-    thresholds.surface_margin_m == F64(margin) / 1e3
+  require instrument.cell_size_m == F64(size) / 1e3, settings.surface_margin_m == F64(margin) / 1e3
 
   spec twice_reach = 2 * (height + first + margin) + (2 * cell + 1) * size
-  claim is_past_depth(cell, F64(depth) / 1e3, instrument, thresholds) == (twice_reach > 2 * depth)
+  claim is_past_depth(cell, F64(depth) / 1e3, instrument, settings) == (twice_reach > 2 * depth)
 
   length = (F64(cell) + 0.5) * instrument.cell_size_m
-  reach = instrument.height_m + (instrument.first_cell_m + length) + thresholds.surface_margin_m
+  reach = instrument.height_m + (instrument.first_cell_m + length) + settings.surface_margin_m
   prove (length - F64((2 * cell + 1) * size) / 2e3).abs() <= length * 1e-15
   prove (reach - F64(twice_reach) / 2e3).abs() <= reach * 3e-15
   close_reach_is_enough(reach, twice_reach, depth)
 }
 
 // The surface is loud in every beam at once, where a fish is in one or two. One beam may be dead.
-fn is_surface_echo(cell: Cell, before: Cell, rise: Jump) -> Bool {
+fn is_surface_echo(cell: Cell, before: Cell, rise: Positive) -> Bool {
   risen = by_beam(beam => {
     cell.echo[beam] is some(own) and before.echo[beam] is some(below) and is_over(own, below, rise)
   })
@@ -167,15 +124,15 @@ fn is_surface_echo(cell: Cell, before: Cell, rise: Jump) -> Bool {
 }
 
 // Returns how many of a ping's cells come before the first that's near the surface.
-fn count_clear_cells(ping: Ping, instrument: Instrument, thresholds: Thresholds) -> Size {
+fn count_clear_cells(ping: Ping, instrument: Instrument, settings: Settings) -> Size {
   claim result <= ping.cells.size
   claim every at in 0..ping.cells.size {
-    is_near_surface(ping, at, instrument, thresholds) == (at >= result)
+    is_near_surface(ping, at, instrument, settings) == (at >= result)
   }
 
   for at, cell in ping.cells {
-    if is_past_depth(at, ping.depth_m, instrument, thresholds) { return at }
-    rise = thresholds.surface_rise else continue
+    if is_past_depth(at, ping.depth_m, instrument, settings) { return at }
+    rise = settings.surface_rise else continue
     if at > 0 and is_surface_echo(cell, ping.cells[at - 1], rise) { return at }
   }
 
@@ -183,16 +140,16 @@ fn count_clear_cells(ping: Ping, instrument: Instrument, thresholds: Thresholds)
 }
 
 // Judges a reading by its own numbers.
-fn judge(speed: F64?, strength: F64?, thresholds: Thresholds) -> Reading {
+fn judge(speed: F64?, strength: F64?, settings: Settings) -> Reading {
   (some(speed_m_s), some(echo)) = (speed, strength) else return :rejected(:missing)
-  if speed == thresholds.no_reading_m_s { return :rejected(:missing) }
-  if not (echo >= thresholds.min_echo) { return :rejected(:weak_echo) }
+  if speed == settings.no_reading_m_s { return :rejected(:missing) }
+  if not (echo >= settings.min_echo) { return :rejected(:weak_echo) }
   if not (speed_m_s.abs() <= max_speed_m_s) { return :rejected(:impossible_speed) }
   :good(Sample { speed_m_s, echo })
 }
 
-fn judge_cell(cell: Cell, thresholds: Thresholds) -> [Reading; 4] {
-  by_beam(beam => judge(cell.speed_m_s[beam], cell.echo[beam], thresholds))
+fn judge_cell(cell: Cell, settings: Settings) -> [Reading; 4] {
+  by_beam(beam => judge(cell.speed_m_s[beam], cell.echo[beam], settings))
 }
 
 // An offset is kept apart from its echo, since a sum near 0 wouldn't show how much rounding to
@@ -247,13 +204,13 @@ fn stands_out(peers: [Peer]) -> Bool {
   is_most(peers.count(peer => peer is :quieter), peers.count(peer => peer is not :absent))
 }
 
-fn compare_across(own: Echo, echo: F64?, offset: F64, jump: Jump) -> Peer {
+fn compare_across(own: Echo, echo: F64?, offset: F64, jump: Positive) -> Peer {
   recorded = echo else return :absent
   if own.is_louder(Echo { recorded, offset }, jump) { :quieter } else { :as_loud }
 }
 
 // Within one beam, its offset cancels.
-fn compare_along(own: Echo, echo: F64?, jump: Jump) -> Peer {
+fn compare_along(own: Echo, echo: F64?, jump: Positive) -> Peer {
   recorded = echo else return :absent
   if is_over(own.recorded, recorded, jump) { :quieter } else { :as_loud }
 }
@@ -284,7 +241,7 @@ fn echoes_along(ping: Ping, at: Int, beam: Int, clear_cells: Size) -> [F64?; 9] 
 // Whether the middle of nine echoes along a beam is in a run of up to four, with a much quieter
 // echo just past one end, and another or none just past the other. A longer run looks like a good
 // beam beside blocked ones.
-fn is_in_short_run(echoes: [F64?; 9], jump: Jump) -> Bool {
+fn is_in_short_run(echoes: [F64?; 9], jump: Positive) -> Bool {
   own = echoes[4] else return false
   for before in 0..4 {
     for after in 5..=before + 5 {
@@ -307,25 +264,25 @@ fn is_echo_spike(
   beam: Int,
   clear_cells: Size,
   instrument: Instrument,
-  thresholds: Thresholds,
+  settings: Settings,
 ) -> Bool {
   proved require 0 <= at < ping.cells.size and 0 <= beam < 4
   proved require every other in 0..4 {
     if cell[other] is :good(peer) { identical(ping.cells[at].echo[other], some(peer.echo)) }
   }
 
-  claim if has_even_echo(ping, at, beam, instrument, thresholds.spike_echo) { not result } by {
+  claim if has_even_echo(ping, at, beam, instrument, settings.spike_echo) { not result } by {
     cases beam
   }
 
-  claim if has_lone_loud_echo(ping, at, beam, instrument, thresholds.spike_echo)
+  claim if has_lone_loud_echo(ping, at, beam, instrument, settings.spike_echo)
       and cell[beam] is :good(_) {
     result
   } by {
     cases beam
   }
 
-  jump = thresholds.spike_echo
+  jump = settings.spike_echo
   :good(sample) = cell[beam] else return false
   own = Echo { recorded: sample.echo, offset: instrument.beams[beam].echo_offset }
   across = other_beams(beam, other => {
@@ -450,7 +407,7 @@ fn stands_out_in_beam(
 }
 
 // A fish swims, so it's faster or slower than the water around it along the beam.
-fn is_speed_spike(cells: [[Reading; 4]], at: Size, beam: Int, jump: Jump) -> Bool {
+fn is_speed_spike(cells: [[Reading; 4]], at: Size, beam: Int, jump: Positive) -> Bool {
   :good(own) = cells[at][beam] else return false
   stands_out_in_beam(cells, at, beam, speed => is_over(own.speed_m_s, speed, jump))
     or stands_out_in_beam(cells, at, beam, speed => is_over(speed, own.speed_m_s, jump))
@@ -487,38 +444,33 @@ spec fn all_others_differ(
 }
 
 // At least three beams are much louder in this cell than they were in the one before.
-spec fn has_surface_echo(ping: Ping, at: Int, thresholds: Thresholds) -> Bool {
+spec fn has_surface_echo(ping: Ping, at: Int, settings: Settings) -> Bool {
   0 < at < ping.cells.size
-    and thresholds.surface_rise is some(rise)
+    and settings.surface_rise is some(rise)
     and [0, 1, 2, 3].count(beam => {
       is_far_above(ping.cells[at].echo[beam], ping.cells[at - 1].echo[beam], rise)
     }) >= 3
 }
 
 // Either the depth or an echo puts the surface in this cell or before it.
-spec fn is_near_surface(
-  ping: Ping,
-  at: Int,
-  instrument: Instrument,
-  thresholds: Thresholds,
-) -> Bool {
+spec fn is_near_surface(ping: Ping, at: Int, instrument: Instrument, settings: Settings) -> Bool {
   any nearer in 0..=at {
-    is_past_depth(nearer, ping.depth_m, instrument, thresholds)
-      or has_surface_echo(ping, nearer, thresholds)
+    is_past_depth(nearer, ping.depth_m, instrument, settings)
+      or has_surface_echo(ping, nearer, settings)
   }
 }
 
 // The speed is null, or the instrument's code for that.
-pub spec fn lacks_speed(cell: Cell, beam: Int, thresholds: Thresholds) -> Bool {
-  cell.speed_m_s[beam] is none or cell.speed_m_s[beam] == thresholds.no_reading_m_s
+pub spec fn lacks_speed(cell: Cell, beam: Int, settings: Settings) -> Bool {
+  cell.speed_m_s[beam] is none or cell.speed_m_s[beam] == settings.no_reading_m_s
 }
 
 // The first thing that's wrong with a reading, apart from how it compares with others.
-spec fn own_fault(cell: Cell, beam: Int, thresholds: Thresholds, near_surface: Bool) -> Reason? {
+spec fn own_fault(cell: Cell, beam: Int, settings: Settings, near_surface: Bool) -> Reason? {
   if near_surface { return :near_surface }
-  if lacks_speed(cell, beam, thresholds) { return :missing }
+  if lacks_speed(cell, beam, settings) { return :missing }
   (some(speed), some(echo)) = (cell.speed_m_s[beam], cell.echo[beam]) else return :missing
-  if not (echo >= thresholds.min_echo) { return :weak_echo }
+  if not (echo >= settings.min_echo) { return :weak_echo }
   if -20.0 <= speed <= 20.0 { none } else { :impossible_speed }
 }
 
@@ -529,11 +481,11 @@ spec fn all_nearby(ping: Ping, at: Int, holds: fn(Cell) -> Bool) -> Bool {
   )
 }
 
-spec fn is_far_above(value: F64?, base: F64?, jump: Jump) -> Bool {
+spec fn is_far_above(value: F64?, base: F64?, jump: Positive) -> Bool {
   value is some(high) and base is some(low) and is_over(high, low, jump)
 }
 
-spec fn quieter_beams(cell: Cell, beam: Int, instrument: Instrument, jump: Jump) -> Int {
+spec fn quieter_beams(cell: Cell, beam: Int, instrument: Instrument, jump: Positive) -> Int {
   echo = cell.echo[beam] else return 0
   own = Echo { recorded: echo, offset: instrument.beams[beam].echo_offset }
   [0, 1, 2, 3].count(other => {
@@ -544,7 +496,13 @@ spec fn quieter_beams(cell: Cell, beam: Int, instrument: Instrument, jump: Jump)
 }
 
 // No echo around this one is much quieter.
-spec fn has_even_echo(ping: Ping, at: Int, beam: Int, instrument: Instrument, jump: Jump) -> Bool {
+spec fn has_even_echo(
+  ping: Ping,
+  at: Int,
+  beam: Int,
+  instrument: Instrument,
+  jump: Positive,
+) -> Bool {
   quieter_beams(ping.cells[at], beam, instrument, jump) == 0
     and all_nearby(
       ping,
@@ -560,7 +518,7 @@ spec fn has_even_speed(
   screened: [[Reading; 4]],
   at: Int,
   beam: Int,
-  jump: Jump,
+  jump: Positive,
 ) -> Bool {
   own = ping.cells[at].speed_m_s[beam]
   is_surrounded =
@@ -580,7 +538,7 @@ spec fn has_lone_loud_echo(
   at: Int,
   beam: Int,
   instrument: Instrument,
-  jump: Jump,
+  jump: Positive,
 ) -> Bool {
   quieter_beams(ping.cells[at], beam, instrument, jump) >= 2 and all_nearby(ping, at, near => {
     near.echo[beam] is none or is_far_above(ping.cells[at].echo[beam], near.echo[beam], jump)
@@ -601,7 +559,7 @@ fn screen_cell(
   at: Size,
   clear_cells: Size,
   instrument: Instrument,
-  thresholds: Thresholds,
+  settings: Settings,
 ) -> [Reading; 4] {
   require at < ping.cells.size
 
@@ -610,34 +568,34 @@ fn screen_cell(
     is_judged(
       result[beam],
       ping.cells[at].speed_m_s[beam],
-      own_fault(ping.cells[at], beam, thresholds, near_surface),
+      own_fault(ping.cells[at], beam, settings, near_surface),
     )
   }
 
   claim every beam in 0..4 {
-    if has_even_echo(ping, at, beam, instrument, thresholds.spike_echo) {
+    if has_even_echo(ping, at, beam, instrument, settings.spike_echo) {
       result[beam] is not :rejected(:spike)
     }
   }
 
   claim every beam in 0..4 {
-    if has_lone_loud_echo(ping, at, beam, instrument, thresholds.spike_echo) {
+    if has_lone_loud_echo(ping, at, beam, instrument, settings.spike_echo) {
       result[beam] is :rejected(_)
     }
   }
 
   if at >= clear_cells { return [:rejected(:near_surface); 4] }
 
-  judged = judge_cell(ping.cells[at], thresholds)
+  judged = judge_cell(ping.cells[at], settings)
   reject_spikes(
     judged,
-    beam => is_echo_spike(judged, ping, at, beam, clear_cells, instrument, thresholds),
+    beam => is_echo_spike(judged, ping, at, beam, clear_cells, instrument, settings),
   )
 }
 
-fn screen_cells(ping: Ping, instrument: Instrument, thresholds: Thresholds) -> List<[Reading; 4]> {
-  clear_cells = count_clear_cells(ping, instrument, thresholds)
-  List.filled_by(ping.cells.size, at => screen_cell(ping, at, clear_cells, instrument, thresholds))
+fn screen_cells(ping: Ping, instrument: Instrument, settings: Settings) -> List<[Reading; 4]> {
+  clear_cells = count_clear_cells(ping, instrument, settings)
+  List.filled_by(ping.cells.size, at => screen_cell(ping, at, clear_cells, instrument, settings))
 }
 
 fn reject_spikes(cell: [Reading; 4], is_spike: fn(Int) -> Bool) -> [Reading; 4] {
@@ -645,17 +603,17 @@ fn reject_spikes(cell: [Reading; 4], is_spike: fn(Int) -> Bool) -> [Reading; 4] 
 }
 
 // Returns the four beams' readings for each of the ping's cells.
-pub fn screen(ping: Ping, instrument: Instrument, thresholds: Thresholds) -> List<[Reading; 4]> {
+pub fn screen(ping: Ping, instrument: Instrument, settings: Settings) -> List<[Reading; 4]> {
   claim result.size == ping.cells.size
 
   // A reading with a fault is rejected for it. Any other is kept as it was read, or is a spike.
   claim every at, cell in ping.cells {
     every beam in 0..4 {
-      near_surface = is_near_surface(ping, at, instrument, thresholds)
+      near_surface = is_near_surface(ping, at, instrument, settings)
       is_judged(
         result[at][beam],
         cell.speed_m_s[beam],
-        own_fault(cell, beam, thresholds, near_surface),
+        own_fault(cell, beam, settings, near_surface),
       )
     }
   }
@@ -663,8 +621,8 @@ pub fn screen(ping: Ping, instrument: Instrument, thresholds: Thresholds) -> Lis
   // Even water is never taken for a fish.
   claim every at in 0..ping.cells.size {
     every beam in 0..4 {
-      if has_even_echo(ping, at, beam, instrument, thresholds.spike_echo)
-          and has_even_speed(ping, result, at, beam, thresholds.spike_speed_m_s) {
+      if has_even_echo(ping, at, beam, instrument, settings.spike_echo)
+          and has_even_speed(ping, result, at, beam, settings.spike_speed_m_s) {
         result[at][beam] is not :rejected(:spike)
       }
     }
@@ -673,26 +631,26 @@ pub fn screen(ping: Ping, instrument: Instrument, thresholds: Thresholds) -> Lis
   // A lone, loud fish is never kept, whatever is wrong with the readings around it.
   claim every at in 0..ping.cells.size {
     every beam in 0..4 {
-      if has_lone_loud_echo(ping, at, beam, instrument, thresholds.spike_echo) {
+      if has_lone_loud_echo(ping, at, beam, instrument, settings.spike_echo) {
         result[at][beam] is :rejected(_)
       }
     }
   }
 
   // Speeds are compared last, so that those of bad readings can't outvote a good one.
-  quiet = screen_cells(ping, instrument, thresholds)
+  quiet = screen_cells(ping, instrument, settings)
   prove every at in 0..quiet.size {
     every beam in 0..4 {
-      if has_even_speed(ping, quiet, at, beam, thresholds.spike_speed_m_s) {
-        not is_speed_spike(quiet, at, beam, thresholds.spike_speed_m_s)
+      if has_even_speed(ping, quiet, at, beam, settings.spike_speed_m_s) {
+        not is_speed_spike(quiet, at, beam, settings.spike_speed_m_s)
       }
     }
   } by {
-    even_speed_is_no_spike(ping, quiet, at, beam, thresholds.spike_speed_m_s)
+    even_speed_is_no_spike(ping, quiet, at, beam, settings.spike_speed_m_s)
   }
 
   screened = List.filled_by(quiet.size, at => {
-    reject_spikes(quiet[at], beam => is_speed_spike(quiet, at, beam, thresholds.spike_speed_m_s))
+    reject_spikes(quiet[at], beam => is_speed_spike(quiet, at, beam, settings.spike_speed_m_s))
   })
 
   prove every at in 0..quiet.size {
@@ -703,8 +661,8 @@ pub fn screen(ping: Ping, instrument: Instrument, thresholds: Thresholds) -> Lis
 
   prove every at in 0..quiet.size {
     every beam in 0..4 {
-      if has_even_speed(ping, screened, at, beam, thresholds.spike_speed_m_s) {
-        has_even_speed(ping, quiet, at, beam, thresholds.spike_speed_m_s)
+      if has_even_speed(ping, screened, at, beam, settings.spike_speed_m_s) {
+        has_even_speed(ping, quiet, at, beam, settings.spike_speed_m_s)
       }
     }
   }
@@ -718,7 +676,7 @@ pub fn screen(ping: Ping, instrument: Instrument, thresholds: Thresholds) -> Lis
 pub proof fn fast_fish_is_rejected(
   ping: Ping,
   instrument: Instrument,
-  thresholds: Thresholds,
+  settings: Settings,
   beam: Int,
   fish: (Size, Size),
   water: (Size, Size),
@@ -727,30 +685,26 @@ pub proof fn fast_fish_is_rejected(
   require 0 <= beam < 4, fish.0 < ping.cells.size, water.0 < water.1 < ping.cells.size
   require water.0 != fish.0, water.0 != fish.1, water.1 != fish.0, water.1 != fish.1
   require every at, cell in ping.cells {
-    near_surface = is_near_surface(ping, at, instrument, thresholds)
+    near_surface = is_near_surface(ping, at, instrument, settings)
     (own, other) = (ping.cells[fish.0].speed_m_s[beam], cell.speed_m_s[beam])
     (high, low) = if is_faster { (own, other) } else { (other, own) }
     at == fish.0
       or at == fish.1
-      or own_fault(cell, beam, thresholds, near_surface) is not none
-      or is_far_above(high, low, thresholds.spike_speed_m_s)
+      or own_fault(cell, beam, settings, near_surface) is not none
+      or is_far_above(high, low, settings.spike_speed_m_s)
   }
 
-  claim if screen(ping, instrument, thresholds) returns cells
+  claim if screen(ping, instrument, settings) returns cells
       and cells[water.0][beam] is :good(_)
       and cells[water.1][beam] is :good(_) {
     cells[fish.0][beam] is :rejected(_)
   }
 
-  jump = thresholds.spike_speed_m_s
-  quiet = screen_cells(ping, instrument, thresholds)
+  jump = settings.spike_speed_m_s
+  quiet = screen_cells(ping, instrument, settings)
   prove every at, cell in ping.cells {
-    near_surface = is_near_surface(ping, at, instrument, thresholds)
-    is_judged(
-      quiet[at][beam],
-      cell.speed_m_s[beam],
-      own_fault(cell, beam, thresholds, near_surface),
-    )
+    near_surface = is_near_surface(ping, at, instrument, settings)
+    is_judged(quiet[at][beam], cell.speed_m_s[beam], own_fault(cell, beam, settings, near_surface))
   }
 
   if quiet[fish.0][beam] is :good(own)
@@ -768,10 +722,10 @@ pub proof fn fast_fish_is_rejected(
         }
       }
     } by {
-      near_surface = is_near_surface(ping, at, instrument, thresholds)
+      near_surface = is_near_surface(ping, at, instrument, settings)
       prove if cell[beam] is :good(peer) {
         identical(ping.cells[at].speed_m_s[beam], some(peer.speed_m_s))
-          and own_fault(ping.cells[at], beam, thresholds, near_surface) is none
+          and own_fault(ping.cells[at], beam, settings, near_surface) is none
       }
     }
 
@@ -785,13 +739,13 @@ pub spec fn differ_only_in_bad_speeds(
   a: Ping,
   b: Ping,
   instrument: Instrument,
-  thresholds: Thresholds,
+  settings: Settings,
 ) -> Bool {
   identical(b, Ping { ..a, cells: b.cells })
     and a.cells.size == b.cells.size
     and (every at in 0..a.cells.size { identical(a.cells[at].echo, b.cells[at].echo) })
     and (every at in 0..a.cells.size {
-      every beam in 0..4 { is_same_or_bad(a, b, at, beam, instrument, thresholds) }
+      every beam in 0..4 { is_same_or_bad(a, b, at, beam, instrument, settings) }
     })
 }
 
@@ -801,33 +755,33 @@ spec fn is_same_or_bad(
   at: Int,
   beam: Int,
   instrument: Instrument,
-  thresholds: Thresholds,
+  settings: Settings,
 ) -> Bool {
-  near_surface = is_near_surface(a, at, instrument, thresholds)
-  fault = own_fault(a.cells[at], beam, thresholds, near_surface)
+  near_surface = is_near_surface(a, at, instrument, settings)
+  fault = own_fault(a.cells[at], beam, settings, near_surface)
   identical(a.cells[at].speed_m_s[beam], b.cells[at].speed_m_s[beam])
-    or (fault == own_fault(b.cells[at], beam, thresholds, near_surface)
-      and (fault is not none or has_lone_loud_echo(a, at, beam, instrument, thresholds.spike_echo)))
+    or (fault == own_fault(b.cells[at], beam, settings, near_surface)
+      and (fault is not none or has_lone_loud_echo(a, at, beam, instrument, settings.spike_echo)))
 }
 
 pub proof fn screen_ignores_bad_speeds(
   a: Ping,
   b: Ping,
   instrument: Instrument,
-  thresholds: Thresholds,
+  settings: Settings,
 ) {
-  require differ_only_in_bad_speeds(a, b, instrument, thresholds)
+  require differ_only_in_bad_speeds(a, b, instrument, settings)
 
-  claim identical(screen(a, instrument, thresholds), screen(b, instrument, thresholds))
+  claim identical(screen(a, instrument, settings), screen(b, instrument, settings))
 
-  surface_ignores_speeds(a, b, instrument, thresholds)
-  clear_cells = count_clear_cells(a, instrument, thresholds)
+  surface_ignores_speeds(a, b, instrument, settings)
+  clear_cells = count_clear_cells(a, instrument, settings)
   prove every at in 0..a.cells.size {
     identical(
-      screen_cell(a, at, clear_cells, instrument, thresholds),
-      screen_cell(b, at, clear_cells, instrument, thresholds),
+      screen_cell(a, at, clear_cells, instrument, settings),
+      screen_cell(b, at, clear_cells, instrument, settings),
     )
   } by {
-    cell_ignores_bad_speeds(a, b, at, clear_cells, instrument, thresholds)
+    cell_ignores_bad_speeds(a, b, at, clear_cells, instrument, settings)
   }
 }

@@ -1,17 +1,15 @@
 import random
-import ./fixtures { instrument, steady_ping }
-
-const usual = fixtures.thresholds
+import ./fixtures { instrument, steady_ping, usual }
 
 // Lists each rejected reading's cell, beam and reason.
 fn rejections(
   ping: Ping,
-  thresholds: Thresholds = usual,
+  settings: Settings = usual,
   offsets: [F64; 4] = [0.0; 4],
 ) -> List<(Int, Int, Reason)> {
   beams = by_beam(beam => geometry.Beam { ..instrument.beams[beam], echo_offset: offsets[beam] })
   var found = List<(Int, Int, Reason)>()
-  for cell, readings in screen(ping, Instrument { ..instrument, beams }, thresholds) {
+  for cell, readings in screen(ping, Instrument { ..instrument, beams }, settings) {
     for beam, reading in readings {
       if reading is :rejected(reason) { found.push((cell, beam, reason)) }
     }
@@ -48,7 +46,7 @@ test "a cell is near the surface once its far edge is farther than the surface" 
   expect rejections(steady_ping(9, depth_m: 10.5)) == []
   expect rejections(steady_ping(9, depth_m: 10.49)) == last_cell
 
-  waves = Thresholds { ..usual, surface_margin_m: 2.0 }
+  waves = Settings { ..usual, surface_margin_m: 2.0 }
   expect rejections(steady_ping(9, depth_m: 12.5), waves) == []
   expect rejections(steady_ping(9, depth_m: 12.49), waves) == last_cell
 }
@@ -129,8 +127,8 @@ fn spoil(edit ping: Ping, at: Int, beam: Int, fault: Fault) {
   }
 }
 
-fn spikes(ping: Ping, thresholds: Thresholds = usual) -> List<(Int, Int)> {
-  rejections(ping, thresholds).filter(found => found.2 == :spike).map(found => (found.0, found.1))
+fn spikes(ping: Ping, settings: Settings = usual) -> List<(Int, Int)> {
+  rejections(ping, settings).filter(found => found.2 == :spike).map(found => (found.0, found.1))
 }
 
 test "whatever is wrong with the beams beside it, a fish is a spike and plain water isn't" {
@@ -254,41 +252,41 @@ test "a speed of 2.2 among speeds of 1.2 isn't over 1 above them" {
 
 test "a jump in speed is a spike from just over the threshold, whatever its digits" {
   (jump, sign) = (each(100, 800, 1000), each(1, -1))
-  thresholds = Thresholds { ..usual, spike_speed_m_s: thousandths(jump) }
+  settings = Settings { ..usual, spike_speed_m_s: thousandths(jump) }
   for water in -6000..6000 by 37 {
     var ping = steady_ping(5)
     for edit cell in ping.cells { cell.speed_m_s[0] = thousandths(water) }
     ping.cells[2].speed_m_s[0] = thousandths(water + sign * jump)
-    expect spikes(ping, thresholds) == []
+    expect spikes(ping, settings) == []
     ping.cells[2].speed_m_s[0] = thousandths(water + sign * (jump + 1))
-    expect spikes(ping, thresholds) == [(2, 0)]
+    expect spikes(ping, settings) == [(2, 0)]
   }
 }
 
 test "a jump in echo is a spike from just over the threshold, whatever its digits" {
   (jump, fault) = (each(300, 12_700, 30_000), each(Fault.sound, :no_speed, :no_echo))
-  thresholds = Thresholds { ..usual, min_echo: -90.0, spike_echo: thousandths(jump) }
+  settings = Settings { ..usual, min_echo: -90.0, spike_echo: thousandths(jump) }
   for water in -90_000..200_000 by 1300 {
     var ping = steady_ping(5)
     for edit cell in ping.cells { cell.echo = [thousandths(water); 4] }
     for beam in 1..4 { spoil(edit ping, 2, beam, fault) }
     ping.cells[2].echo[0] = thousandths(water + jump)
-    expect spikes(ping, thresholds) == []
+    expect spikes(ping, settings) == []
     ping.cells[2].echo[0] = thousandths(water + jump + 1)
-    expect spikes(ping, thresholds) == [(2, 0)]
+    expect spikes(ping, settings) == [(2, 0)]
   }
 }
 
 test "a rise in echo is the surface from just over the threshold, whatever its digits" {
   rise = each(300, 12_700, 40_000)
-  thresholds = Thresholds { ..usual, min_echo: -90.0, surface_rise: thousandths(rise) }
+  settings = Settings { ..usual, min_echo: -90.0, surface_rise: thousandths(rise) }
   for water in -90_000..200_000 by 1300 {
     var ping = steady_ping(2)
     ping.cells[0].echo = [thousandths(water); 4]
     ping.cells[1].echo = [thousandths(water + rise); 4]
-    expect rejections(ping, thresholds) == []
+    expect rejections(ping, settings) == []
     ping.cells[1].echo = [thousandths(water + rise + 1); 4]
-    expect rejections(ping, thresholds)
+    expect rejections(ping, settings)
       == List.filled_by(4, beam => (1, Int(beam), Reason.near_surface))
   }
 }
@@ -312,7 +310,7 @@ test "an offset that all the beams share changes nothing, however large" {
 test "an echo and its offset are a spike from just over the threshold, even where they cancel" {
   // These are in thousandths. The water is as loud in each beam, once its offset is added.
   (jump, water) = (each(100, 300, 30_000), each(0, 100, 200_100, -200_100))
-  thresholds = Thresholds { ..usual, min_echo: -300.0, spike_echo: thousandths(jump) }
+  settings = Settings { ..usual, min_echo: -300.0, spike_echo: thousandths(jump) }
   for scale in [1, 100] {
     for step in -2000..2000 by 7 {
       recorded = [step * scale, 100, 700, -step]
@@ -323,16 +321,16 @@ test "an echo and its offset are a spike from just over the threshold, even wher
       }
 
       ping.cells[2].echo[0] = thousandths(recorded[0] + jump)
-      expect rejections(ping, thresholds, offsets) == []
+      expect rejections(ping, settings, offsets) == []
       ping.cells[2].echo[0] = thousandths(recorded[0] + jump + 1)
-      expect rejections(ping, thresholds, offsets) == [(2, 0, :spike)]
+      expect rejections(ping, settings, offsets) == [(2, 0, :spike)]
     }
   }
 }
 
 test "a cell that ends exactly at the surface less the margin is kept" {
   deployed = Instrument { ..instrument, height_m: 0.7, first_cell_m: 1.7, cell_size_m: 1.1 }
-  waves = Thresholds { ..usual, surface_margin_m: 1.0 }
+  waves = Settings { ..usual, surface_margin_m: 1.0 }
   cells = screen(steady_ping(24, depth_m: 28.15), deployed, waves)
   expect cells[22].all(reading => reading is :good(_))
   expect cells[23].all(reading => reading == :rejected(:near_surface))
@@ -358,8 +356,8 @@ fn billionths(count: Int) -> F64 { F64.from_decimal(count, -9) }
 test "a depth is impossible from a millionth over the limit, whatever its digits" {
   over = each(-1000, 0, 999, 1000)
   for limit in 1000..11_000_000_000_000 by 3_700_000_000 {
-    thresholds = Thresholds { ..usual, max_depth_m: billionths(limit) }
-    expect ping_fault(steady_ping(0, billionths(limit + over)), thresholds)
+    settings = Settings { ..usual, max_depth_m: billionths(limit) }
+    expect ping_fault(steady_ping(0, billionths(limit + over)), settings)
       == if over < 1000 { none } else { some(Reason.impossible_depth) }
   }
 }
@@ -369,19 +367,18 @@ test "a lean is too much from a millionth over the limit, in any direction" {
   expected: Reason? = if over < 1000 { none } else { :too_tilted }
   ping = Ping { ..steady_ping(0), heading_deg: 57.0 }
   for limit in 0..180_000_000_000 by 100_000_000 {
-    thresholds = Thresholds { ..usual, max_tilt_deg: billionths(limit) }
+    settings = Settings { ..usual, max_tilt_deg: billionths(limit) }
     lean_deg = billionths(sign * (limit + over))
-    expect ping_fault(Ping { ..ping, roll_deg: lean_deg }, thresholds) == expected
+    expect ping_fault(Ping { ..ping, roll_deg: lean_deg }, settings) == expected
     if lean_deg.abs() <= 90.0 {
-      expect ping_fault(Ping { ..ping, pitch_deg: lean_deg }, thresholds) == expected
+      expect ping_fault(Ping { ..ping, pitch_deg: lean_deg }, settings) == expected
     }
   }
 }
 
 test "no ping is at fault with no limits, or with the widest" (ping: Ping) {
   expect ping_fault(ping, usual) is none
-  expect ping_fault(ping, Thresholds { ..usual, max_depth_m: 11_000.0, max_tilt_deg: 180.0 })
-    is none
+  expect ping_fault(ping, Settings { ..usual, max_depth_m: 11_000.0, max_tilt_deg: 180.0 }) is none
 }
 
 // README.md's rules in whole numbers, which share no code with screening. Speeds are in tenths of a
@@ -488,7 +485,7 @@ test "screening agrees with a plain model of its rules" (seed: u32) {
 }
 
 fn expect_as_modeled(edit rng: random.Rng, offsets: [Int; 4], surface_rise: Int? = none) {
-  thresholds = Thresholds { ..usual, surface_rise: surface_rise.map(counts => F64(counts)) }
+  settings = Settings { ..usual, surface_rise: surface_rise.map(counts => F64(counts)) }
   for size in 0..9 {
     clear_cells = max(size - rng.below(3), 0)
     var ping = steady_ping(size, depth_m: F64(clear_cells) + 1.5), all = List<ModelReading>()
@@ -503,7 +500,7 @@ fn expect_as_modeled(edit rng: random.Rng, offsets: [Int; 4], surface_rise: Int?
     }
 
     before_echo = cells_before_echo(all, surface_rise) else size
-    expect rejections(ping, thresholds, by_beam(beam => F64(offsets[beam])))
+    expect rejections(ping, settings, by_beam(beam => F64(offsets[beam])))
       == model_rejections(all, min(clear_cells, before_echo))
   }
 }

@@ -3,9 +3,9 @@ import json { Json }
 import ./geometry { Instrument }
 import ./heights { Heights }
 import ./rotor { Rotor }
-import ./screening { Thresholds }
+import ./screening/settings { Settings }
 
-pub data Setup { instrument: Instrument, screening: Thresholds, heights: Heights, rotor: Rotor }
+pub data Setup { instrument: Instrument, screening: Settings, heights: Heights, rotor: Rotor }
   where rotor.is_within(heights), "the heights don't span the rotor"
 
 pub Setup is Json

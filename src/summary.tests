@@ -2,12 +2,13 @@
 import ./fixtures
 import ./levels { Rejection }
 import ./profile { Profile }
+import ./reasons { Reason }
 import ./rotor { Rotor }
-import ./screening { Reason, Thresholds }
+import ./screening/settings { Settings }
 
 const site = Setup {
   instrument: fixtures.instrument,
-  screening: Thresholds { ..fixtures.thresholds, max_tilt_deg: 20.0 },
+  screening: Settings { ..fixtures.usual, max_tilt_deg: 20.0 },
   heights: Heights { lowest_m: 2, highest_m: 6, step_m: 1 },
   rotor: Rotor { hub_height_m: 4, diameter_m: 3 },
 }

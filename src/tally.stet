@@ -4,7 +4,7 @@ import ./heights { Height }
 import ./layer { Current, Layer }
 import ./levels { Level, Rejection }
 import ./power { Cube }
-import ./screening { Reason }
+import ./reasons { Reason }
 import ./velocity { Direction, MetresPerSecond, Speed, Velocity }
 
 pub type Percent = Int where 0 <= it <= 100, "must be a whole number from 0 to 100"
@@ -222,7 +222,7 @@ pub fn Tally.row(self, min_good: Percent) -> Row {
 
   pings = @good_pings + @rejections.sum()
   flow: Outcome = if @good_pings == 0 {
-    :rejected(Rejection { reason: screening.commonest_reason(reason => @rejections[Int(reason)]) })
+    :rejected(Rejection { reason: reasons.commonest(reason => @rejections[Int(reason)]) })
   } else if @good_pings * 100 < min_good * pings {
     :rejected(Rejection { reason: :too_few_pings })
   } else {

@@ -66,7 +66,7 @@ proof fn even_speed_is_no_spike(
   cells: List<[Reading; 4]>,
   at: Size,
   beam: Int,
-  jump: Jump,
+  jump: Positive,
 ) {
   require at < cells.size and cells.size == ping.cells.size and 0 <= beam < 4
   require every near in 0..cells.size {
@@ -84,7 +84,7 @@ proof fn odd_speed_is_a_spike(
   fish: (Size, Size),
   water: (Size, Size),
   is_faster: Bool,
-  jump: Jump,
+  jump: Positive,
 ) {
   require 0 <= beam < 4, fish.0 < cells.size, water.0 < water.1 < cells.size
   require water.0 != fish.0, water.0 != fish.1, water.1 != fish.0, water.1 != fish.1
@@ -135,7 +135,7 @@ proof fn echo_spikes_ignore_speeds(
   beam: Int,
   clear_cells: Size,
   instrument: Instrument,
-  thresholds: Thresholds,
+  settings: Settings,
 ) {
   require at < a.cells.size, 0 <= beam < 4, a.cells.size == b.cells.size
   require every near in 0..a.cells.size { identical(a.cells[near].echo, b.cells[near].echo) }
@@ -147,19 +147,19 @@ proof fn echo_spikes_ignore_speeds(
     if in_a[other] is :good(peer) { identical(a.cells[at].echo[other], some(peer.echo)) }
   }
 
-  claim is_echo_spike(in_a, a, at, beam, clear_cells, instrument, thresholds)
-      == is_echo_spike(in_b, b, at, beam, clear_cells, instrument, thresholds) by {
+  claim is_echo_spike(in_a, a, at, beam, clear_cells, instrument, settings)
+      == is_echo_spike(in_b, b, at, beam, clear_cells, instrument, settings) by {
     cases beam
   }
 
   prove identical(echoes_along(a, at, beam, clear_cells), echoes_along(b, at, beam, clear_cells))
 }
 
-proof fn surface_ignores_speeds(a: Ping, b: Ping, instrument: Instrument, thresholds: Thresholds) {
+proof fn surface_ignores_speeds(a: Ping, b: Ping, instrument: Instrument, settings: Settings) {
   require a.cells.size == b.cells.size, identical(a.depth_m, b.depth_m)
   require every at in 0..a.cells.size { identical(a.cells[at].echo, b.cells[at].echo) }
 
-  claim count_clear_cells(a, instrument, thresholds) == count_clear_cells(b, instrument, thresholds)
+  claim count_clear_cells(a, instrument, settings) == count_clear_cells(b, instrument, settings)
 }
 
 proof fn cell_ignores_bad_speeds(
@@ -168,34 +168,34 @@ proof fn cell_ignores_bad_speeds(
   at: Size,
   clear_cells: Size,
   instrument: Instrument,
-  thresholds: Thresholds,
+  settings: Settings,
 ) {
-  require differ_only_in_bad_speeds(a, b, instrument, thresholds), at < a.cells.size
-  require is_near_surface(a, at, instrument, thresholds) == (at >= clear_cells)
+  require differ_only_in_bad_speeds(a, b, instrument, settings), at < a.cells.size
+  require is_near_surface(a, at, instrument, settings) == (at >= clear_cells)
 
   claim identical(
-    screen_cell(a, at, clear_cells, instrument, thresholds),
-    screen_cell(b, at, clear_cells, instrument, thresholds),
+    screen_cell(a, at, clear_cells, instrument, settings),
+    screen_cell(b, at, clear_cells, instrument, settings),
   )
 
   if at < clear_cells {
-    in_a = judge_cell(a.cells[at], thresholds)
-    in_b = judge_cell(b.cells[at], thresholds)
-    prove every beam in 0..4 { is_same_or_bad(a, b, at, beam, instrument, thresholds) }
+    in_a = judge_cell(a.cells[at], settings)
+    in_b = judge_cell(b.cells[at], settings)
+    prove every beam in 0..4 { is_same_or_bad(a, b, at, beam, instrument, settings) }
     prove every beam in 0..4 {
       identical(in_a[beam].sample()?.echo, in_b[beam].sample()?.echo)
     }
 
     prove every beam in 0..4 {
       identical(in_a[beam], in_b[beam])
-        or is_echo_spike(in_a, a, at, beam, clear_cells, instrument, thresholds)
+        or is_echo_spike(in_a, a, at, beam, clear_cells, instrument, settings)
     }
 
     prove every beam in 0..4 {
-      is_echo_spike(in_a, a, at, beam, clear_cells, instrument, thresholds)
-        == is_echo_spike(in_b, b, at, beam, clear_cells, instrument, thresholds)
+      is_echo_spike(in_a, a, at, beam, clear_cells, instrument, settings)
+        == is_echo_spike(in_b, b, at, beam, clear_cells, instrument, settings)
     } by {
-      echo_spikes_ignore_speeds(a, b, in_a, in_b, at, beam, clear_cells, instrument, thresholds)
+      echo_spikes_ignore_speeds(a, b, in_a, in_b, at, beam, clear_cells, instrument, settings)
     }
   }
 }
