@@ -8,7 +8,9 @@ import ./layer { Current, Layer }
 import ./ping { Ping }
 import ./power
 import ./reasons { Reason }
+import ./rounding
 import ./screening { Reading, Sample }
+import ./screening/ping_limits
 import ./screening/settings { Positive, Settings }
 import ./velocity { BeamSpeed, Velocity }
 
@@ -106,7 +108,7 @@ spec fn Level.is_all_rejected(self, reason: Reason) -> Bool {
 spec fn has_misfit(speeds: [BeamSpeed], max_misfit_m_s: Positive?) -> Bool {
   speeds.size == 4 and max_misfit_m_s is some(limit) and any beam in speeds {
     fitted_m_s = beam.direction.dot(velocity.fit_unrounded(speeds))
-    not screening.is_within_limit((beam.speed_m_s - fitted_m_s).abs(), limit)
+    not rounding.is_within_limit((beam.speed_m_s - fitted_m_s).abs(), limit)
   }
 }
 
@@ -180,8 +182,8 @@ pub spec fn Level.follows_ping(
   settings: Settings,
   needs_four: Bool,
 ) -> Bool {
-  if screening.is_too_deep(ping, settings) { return @is_all_rejected(:impossible_depth) }
-  if screening.is_too_tilted(ping, settings) { return @is_all_rejected(:too_tilted) }
+  if ping_limits.is_too_deep(ping, settings) { return @is_all_rejected(:impossible_depth) }
+  if ping_limits.is_too_tilted(ping, settings) { return @is_all_rejected(:too_tilted) }
   @follows_screening(
     dropouts.screen_and_fill(ping, instrument, settings),
     ping.depth_m,
@@ -230,7 +232,7 @@ fn beams_agree(beams: [BeamSpeed], max_misfit_m_s: Positive?) -> Bool {
 
   limit = max_misfit_m_s else return true
   flow = velocity.fit_unrounded(beams)
-  beams.all(beam => screening.is_within_limit(beam.misfit(flow), limit))
+  beams.all(beam => rounding.is_within_limit(beam.misfit(flow), limit))
 }
 
 // Combines what the four beams read at one height.
@@ -344,7 +346,7 @@ pub fn measure(
     level.follows_ping(ping, instrument, settings, needs_four: mostly_disagree(result))
   }
 
-  if screening.ping_fault(ping, settings) is some(reason) {
+  if ping_limits.ping_fault(ping, settings) is some(reason) {
     return heights.map(height_m => reject_all_beams(height_m, reason))
   }
 

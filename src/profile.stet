@@ -4,6 +4,7 @@ import ./levels { Level }
 import ./ping { Ping }
 import ./rotor { Average }
 import ./screening
+import ./screening/ping_limits
 import ./setup { Setup }
 
 pub data Profile { time: Text, rotor: Average, heights: List<Level> }
@@ -36,8 +37,8 @@ pub fn straighten(ping: Ping, setup: Setup) -> Profile {
   }
 
   // A failed depth sensor or a toppled frame gives no flow anywhere.
-  claim if screening.is_too_deep(ping, setup.screening)
-      or screening.is_too_tilted(ping, setup.screening) {
+  claim if ping_limits.is_too_deep(ping, setup.screening)
+      or ping_limits.is_too_tilted(ping, setup.screening) {
     result.rotor == :no_data and every level in result.heights { level.velocity() is none }
   }
 

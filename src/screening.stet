@@ -1,7 +1,8 @@
 // Decides which readings can be trusted.
-import ./geometry { Instrument, by_beam, tilt_deg }
+import ./geometry { Instrument, by_beam }
 import ./ping { Cell, Ping }
 import ./reasons { Reason }
+import ./rounding { Millionths, is_far_above, is_over, is_over_is_exact, max_relative_error }
 import ./screening/settings { Positive, Settings }
 
 part proofs/screening
@@ -16,68 +17,6 @@ fn Reading.sample(self) -> Sample? {
 // This is about twice the fastest tidal race. Instruments write such speeds, often -32.768 or 9999,
 // to mean that they have no reading.
 const max_speed_m_s = 20.0
-
-// A short sum of floats is out by less than this share of the largest number in it.
-const rounding = 1e-14
-
-// Whether a value is more than a limit above a base, going by the decimals that they were read
-// from. As floats, 2.2 - 1.2 is over 1, so an excess that's small enough to be rounding doesn't
-// count.
-fn is_over(value: F64, base: F64, limit: F64) -> Bool {
-  value - base - limit > max(value.abs(), base.abs()) * rounding
-}
-
-// A number of up to a million either way, that's written to six places.
-pub type Millionths = Int where -1_000_000_000_000 <= it <= 1_000_000_000_000
-
-// Rounding never decides whether such a number is over a threshold.
-pub proof fn is_over_is_exact(value: Millionths, base: Millionths, limit: Millionths) {
-  claim is_over(F64(value) / 1e6, F64(base) / 1e6, F64(limit) / 1e6) == (value - base > limit)
-
-  excess = F64(value) / 1e6 - F64(base) / 1e6 - F64(limit) / 1e6
-  size = max((F64(value) / 1e6).abs(), (F64(base) / 1e6).abs())
-  prove 0.0 <= size <= 1.1e6
-  prove if value - base > limit { excess > 5e-7 }
-  prove if value - base < limit { excess < -5e-7 }
-  prove if value - base == limit and value.abs() >= base.abs() and value != 0 {
-    excess <= size * rounding
-  }
-
-  prove if value - base == limit and value.abs() < base.abs() { excess <= size * rounding }
-  prove if value == 0 and base == 0 and limit == 0 { excess <= size * rounding }
-}
-
-// Whether a value is under one of the setup's limits, at it, or over by less than a millionth.
-pub fn is_within_limit(value: F64, limit: F64) -> Bool {
-  claim if 0.0 <= value <= 11_000.0 and 0.0 <= limit <= 11_000.0 {
-    if result { value - limit < 1e-6 } else { value - limit > 0.999e-6 }
-  }
-
-  is_over(limit, value, -1e-6)
-}
-
-pub spec fn is_too_deep(ping: Ping, settings: Settings) -> Bool {
-  settings.max_depth_m is some(limit) and not is_within_limit(ping.depth_m, limit)
-}
-
-pub spec fn is_too_tilted(ping: Ping, settings: Settings) -> Bool {
-  settings.max_tilt_deg is some(limit)
-    and not is_within_limit(tilt_deg(ping.pitch_deg, ping.roll_deg), limit)
-}
-
-// Returns why none of a ping can be trusted, if that's so.
-pub fn ping_fault(ping: Ping, settings: Settings) -> Reason? {
-  if settings.max_depth_m is some(limit) and not is_within_limit(ping.depth_m, limit) {
-    return :impossible_depth
-  }
-
-  max_tilt_deg = try settings.max_tilt_deg
-  if is_within_limit(tilt_deg(ping.pitch_deg, ping.roll_deg), max_tilt_deg) {
-    none
-  } else {
-    :too_tilted
-  }
-}
 
 // Some of a beam's sound leaks straight up, and its echo from the surface drowns every cell that
 // reaches farther than the surface is. That distance doesn't depend on slant or tilt.
@@ -159,7 +98,7 @@ data Echo { recorded: F64, offset: F64 }
 fn Echo.is_louder(self, other: Echo, jump: F64) -> Bool {
   if @offset == other.offset { return is_over(@recorded, other.recorded, jump) }
   largest = max(max(@recorded.abs(), other.recorded.abs()), max(@offset.abs(), other.offset.abs()))
-  (@recorded - other.recorded) + (@offset - other.offset) - jump > largest * rounding
+  (@recorded - other.recorded) + (@offset - other.offset) - jump > largest * max_relative_error
 }
 
 // Rounding never decides whether one echo and its offset are over a threshold above another's.
@@ -479,10 +418,6 @@ spec fn all_nearby(ping: Ping, at: Int, holds: fn(Cell) -> Bool) -> Bool {
   [at - 2, at - 1, at + 1, at + 2].all(
     near => near < 0 or near >= ping.cells.size or holds(ping.cells[near])
   )
-}
-
-spec fn is_far_above(value: F64?, base: F64?, jump: Positive) -> Bool {
-  value is some(high) and base is some(low) and is_over(high, low, jump)
 }
 
 spec fn quieter_beams(cell: Cell, beam: Int, instrument: Instrument, jump: Positive) -> Int {

@@ -29,7 +29,7 @@ proof fn tie_is_within_rounding(
   claim (F64(echo) / 1e6 - F64(peer_echo) / 1e6)
       + (F64(offset) / 1e6 - F64(peer_offset) / 1e6)
       - F64(jump) / 1e6
-    <= largest * rounding
+    <= largest * max_relative_error
 
   in_echo = F64(echo) / 1e6 - F64(peer_echo) / 1e6
   in_offset = F64(offset) / 1e6 - F64(peer_offset) / 1e6
@@ -52,13 +52,13 @@ proof fn close_parts_are_enough(
   require a.abs() <= largest * 2.1, (a - F64(exact_a) / 1e6).abs() <= largest * 2e-15
   require b.abs() <= largest * 2.1, (b - F64(exact_b) / 1e6).abs() <= largest * 2e-15
 
-  claim a + b - F64(total) / 1e6 <= largest * rounding
+  claim a + b - F64(total) / 1e6 <= largest * max_relative_error
 
   excess = a + b - F64(total) / 1e6
   prove a.abs() <= 3e6 and b.abs() <= 3e6
-  prove if exact_a >= 0 and exact_b >= 0 { excess <= largest * rounding }
-  prove if exact_a < 0 and exact_b < 0 { excess <= largest * rounding }
-  prove if exact_a >= 0 and exact_b < 0 and total >= 0 { excess <= largest * rounding }
+  prove if exact_a >= 0 and exact_b >= 0 { excess <= largest * max_relative_error }
+  prove if exact_a < 0 and exact_b < 0 { excess <= largest * max_relative_error }
+  prove if exact_a >= 0 and exact_b < 0 and total >= 0 { excess <= largest * max_relative_error }
 }
 
 proof fn even_speed_is_no_spike(
