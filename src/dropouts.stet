@@ -1,16 +1,13 @@
 // Bridges a gap of one cell in a beam, if the setup asks for that.
 import ./geometry { Instrument, by_beam }
 import ./ping { Ping }
-import ./screening { Reading, Sample }
+import ./screening { Reading }
 import ./screening/settings { Settings }
 
 // Both neighbors have to be good, or half of a rejected speed would get into a velocity.
 fn bridge(before: Reading, own: Reading, after: Reading) -> Reading {
   (:good(near), :rejected(:missing), :good(far)) = (before, own, after) else return own
-  :good(Sample {
-    speed_m_s: (near.speed_m_s + far.speed_m_s) / 2.0,
-    echo: (near.echo + far.echo) / 2.0,
-  })
+  :good((near + far) / 2.0)
 }
 
 spec fn is_dropout(ping: Ping, at: Int, beam: Int, settings: Settings) -> Bool {
@@ -40,10 +37,10 @@ spec fn can_fill(
 
 // The reading is good, and has the mean of the speeds that were recorded on either side of it.
 spec fn is_filled(reading: Reading, ping: Ping, at: Int, beam: Int) -> Bool {
-  reading is :good(sample)
+  reading is :good(speed)
     and ping.cells[at - 1].speed_m_s[beam] is some(before)
     and ping.cells[at + 1].speed_m_s[beam] is some(after)
-    and identical(sample.speed_m_s, (before + after) / 2.0)
+    and identical(speed, (before + after) / 2.0)
 }
 
 // Returns the four beams' readings for each of the ping's cells. Filling comes last, so that the

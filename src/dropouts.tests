@@ -4,15 +4,6 @@ import ./reasons { Reason }
 
 const filling = Settings { ..fixtures.usual, fill_dropouts: true }
 
-type Outcome = speed(F64) | lost(Reason)
-
-fn outcome(reading: Reading) -> Outcome {
-  match reading {
-    :good(sample) => :speed(sample.speed_m_s)
-    :rejected(reason) => :lost(reason)
-  }
-}
-
 // The first beam has these speeds, and the others are steady.
 fn ping_with(speeds: [F64?]) -> Ping {
   var ping = steady_ping(speeds.size)
@@ -20,34 +11,34 @@ fn ping_with(speeds: [F64?]) -> Ping {
   ping
 }
 
-fn first_beam(ping: Ping, settings: Settings = filling) -> List<Outcome> {
-  screen_and_fill(ping, instrument, settings).map(cell => outcome(cell[0]))
+fn first_beam(ping: Ping, settings: Settings = filling) -> List<Reading> {
+  screen_and_fill(ping, instrument, settings).map(cell => cell[0])
 }
 
-const missing = Outcome.lost(:missing)
+const missing = Reading.rejected(:missing)
 
 expect first_beam(ping_with([])) == []
 expect first_beam(ping_with([none])) == [missing]
 
 test "a lone dropout takes its neighbors' unrounded mean, but only if the setup asks" {
   ping = ping_with([0.0, none, 0.001])
-  expect first_beam(ping) == [:speed(0.0), :speed(0.0005), :speed(0.001)]
-  expect first_beam(ping, fixtures.usual) == [:speed(0.0), missing, :speed(0.001)]
+  expect first_beam(ping) == [:good(0.0), :good(0.0005), :good(0.001)]
+  expect first_beam(ping, fixtures.usual) == [:good(0.0), missing, :good(0.001)]
 }
 
 test "a dropout's own speed or echo makes no difference" {
   var no_speed = ping_with([0.5, none, 1.0])
   no_speed.cells[1].echo[0] = each(none, 10.0, 200.0)
-  expect first_beam(no_speed)[1] == :speed(0.75)
+  expect first_beam(no_speed)[1] == :good(0.75)
 
   var no_echo = ping_with([0.5, each(0.9, 5.0, -32.768), 1.0])
   no_echo.cells[1].echo[0] = none
-  expect first_beam(no_echo)[1] == :speed(0.75)
+  expect first_beam(no_echo)[1] == :good(0.75)
 }
 
 test "dropouts in a row or at an end of the beam aren't filled" {
   expect first_beam(ping_with([none, 0.5, none, none, 0.5, none]))
-    == [missing, :speed(0.5), missing, missing, :speed(0.5), missing]
+    == [missing, :good(0.5), missing, missing, :good(0.5), missing]
 }
 
 test "a dropout isn't filled from a rejected reading, on either side" {
@@ -63,35 +54,35 @@ test "a dropout isn't filled from a rejected reading, on either side" {
   ping.cells[beside].speed_m_s[0] = speed_m_s
   ping.cells[beside].echo[0] = echo
   found = first_beam(ping)
-  expect (found[3], found[beside]) == (missing, :lost(reason))
+  expect (found[3], found[beside]) == (missing, :rejected(reason))
 }
 
 test "a dropout isn't filled near the surface, or from a cell that's near it" {
   ping = ping_with([0.5, none, 1.0])
-  drowned = Outcome.lost(:near_surface)
-  expect first_beam(Ping { ..ping, depth_m: 4.5 }) == [:speed(0.5), :speed(0.75), :speed(1.0)]
-  expect first_beam(Ping { ..ping, depth_m: 4.49 }) == [:speed(0.5), missing, drowned]
-  expect first_beam(Ping { ..ping, depth_m: 3.49 }) == [:speed(0.5), drowned, drowned]
+  drowned = Reading.rejected(:near_surface)
+  expect first_beam(Ping { ..ping, depth_m: 4.5 }) == [:good(0.5), :good(0.75), :good(1.0)]
+  expect first_beam(Ping { ..ping, depth_m: 4.49 }) == [:good(0.5), missing, drowned]
+  expect first_beam(Ping { ..ping, depth_m: 3.49 }) == [:good(0.5), drowned, drowned]
 }
 
 test "a filled speed neither makes a spike nor hides one, as a recorded one would" {
-  expect first_beam(ping_with([0.0, none, 3.0])) == [:speed(0.0), :speed(1.5), :speed(3.0)]
-  expect first_beam(ping_with([0.0, 1.5, 3.0]))[0] == :lost(:spike)
+  expect first_beam(ping_with([0.0, none, 3.0])) == [:good(0.0), :good(1.5), :good(3.0)]
+  expect first_beam(ping_with([0.0, 1.5, 3.0]))[0] == :rejected(:spike)
 
-  expect first_beam(ping_with([0.0, 0.0, 1.5, none, 1.0]))[2] == :lost(:spike)
-  expect first_beam(ping_with([0.0, 0.0, 1.5, 1.25, 1.0]))[2] == :speed(1.5)
+  expect first_beam(ping_with([0.0, 0.0, 1.5, none, 1.0]))[2] == :rejected(:spike)
+  expect first_beam(ping_with([0.0, 0.0, 1.5, 1.25, 1.0]))[2] == :good(1.5)
 }
 
 // README.md's rule for one beam, which finds the dropouts and their means in the ping itself.
-fn model_beam(ping: Ping, beam: Int) -> List<Outcome> {
-  unfilled = screening.screen(ping, instrument, fixtures.usual).map(cell => outcome(cell[beam]))
+fn model_beam(ping: Ping, beam: Int) -> List<Reading> {
+  unfilled = screening.screen(ping, instrument, fixtures.usual).map(cell => cell[beam])
   recorded =
     ping.cells.map(cell => if cell.echo[beam] is none { none } else { cell.speed_m_s[beam] })
   var expected = unfilled
   for at in 1..recorded.size - 1 {
     [some(before), none, some(after)] = recorded[at - 1..at + 2] else continue
-    if unfilled[at - 1] is :speed(_) and unfilled[at + 1] is :speed(_) {
-      expected[at] = :speed((before + after) / 2.0)
+    if unfilled[at - 1] is :good(_) and unfilled[at + 1] is :good(_) {
+      expected[at] = :good((before + after) / 2.0)
     }
   }
 
@@ -112,7 +103,7 @@ test "filling agrees with a plain model of its rule" (seed: u32) {
 
     cells = screen_and_fill(ping, instrument, filling)
     for beam in 0..4 {
-      expect cells.map(cell => outcome(cell[beam])) == model_beam(ping, beam)
+      expect cells.map(cell => cell[beam]) == model_beam(ping, beam)
     }
   }
 }

@@ -9,7 +9,7 @@ import ./ping { Ping }
 import ./power
 import ./reasons { Reason }
 import ./rounding
-import ./screening { Reading, Sample }
+import ./screening { Reading }
 import ./screening/ping_limits
 import ./screening/settings { Positive, Settings }
 import ./velocity { BeamSpeed, Velocity }
@@ -84,15 +84,12 @@ spec fn screened(cells: [[Reading; 4]], beam: Int, at: Int) -> Reading {
 // that cell's speed, moved toward the next nearest cell's if that was kept too.
 spec fn due_at(cells: [[Reading; 4]], beam: Int, position: F64) -> Reading {
   at = (position + 0.5).floor().to_int() else return :rejected(:out_of_range)
-  offset = position - F64(at)
+  past_middle = position - F64(at)
   match (
     screened(cells, beam, at),
-    screened(cells, beam, if offset < 0.0 { at - 1 } else { at + 1 }),
+    screened(cells, beam, if past_middle < 0.0 { at - 1 } else { at + 1 }),
   ) {
-    (:good(own), :good(next)) => :good(Sample {
-      ..own,
-      speed_m_s: own.speed_m_s + (next.speed_m_s - own.speed_m_s) * offset.abs(),
-    })
+    (:good(own), :good(next)) => :good(own + (next - own) * past_middle.abs())
     (own, _) => own
   }
 }
@@ -150,7 +147,7 @@ spec fn good_speeds(readings: [Reading; 4], directions: [Vector; 4]) -> [BeamSpe
 }
 
 spec fn speed_of(reading: Reading, direction: Vector) -> [BeamSpeed] {
-  if reading is :good(sample) { [BeamSpeed { direction, speed_m_s: sample.speed_m_s }] } else { [] }
+  if reading is :good(speed_m_s) { [BeamSpeed { direction, speed_m_s }] } else { [] }
 }
 
 // Whether a level is made from what screening found where each beam crosses its height.
@@ -206,13 +203,11 @@ fn read_beam(cells: [[Reading; 4]], beam: Int, position: F64) -> Reading {
   cell = cells.get(nearest) else return :rejected(:out_of_range)
   :good(own) = cell[beam] else return cell[beam]
 
-  offset = position - F64(nearest)
-  neighbor = cells.get(if offset < 0.0 { nearest - 1 } else { nearest + 1 }) else return :good(own)
+  past_middle = position - F64(nearest)
+  neighbor =
+    cells.get(if past_middle < 0.0 { nearest - 1 } else { nearest + 1 }) else return :good(own)
   :good(other) = neighbor[beam] else return :good(own)
-  :good(Sample {
-    ..own,
-    speed_m_s: own.speed_m_s + (other.speed_m_s - own.speed_m_s) * offset.abs(),
-  })
+  :good(own + (other - own) * past_middle.abs())
 }
 
 fn commonest(rejections: [Reason?]) -> Reason {
@@ -248,8 +243,7 @@ fn combine(
   var good = List<BeamSpeed>(), beam_rejections: [Reason?; 4] = [none; 4]
   for beam, reading in readings {
     match reading {
-      :good(sample) =>
-        good.push(BeamSpeed { direction: directions[beam], speed_m_s: sample.speed_m_s })
+      :good(speed_m_s) => good.push(BeamSpeed { direction: directions[beam], speed_m_s })
       :rejected(reason) => beam_rejections[beam] = reason
     }
   }

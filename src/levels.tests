@@ -11,8 +11,6 @@ fn flow_at(height_m: Height, ping: Ping) -> Flow { level_at(height_m, ping).flow
 
 fn rejected(reason: Reason) -> Flow { :rejected(Rejection { reason }) }
 
-fn good(speed_m_s: F64) -> Reading { :good(Sample { speed_m_s, echo: 100.0 }) }
-
 test "every mix of good and weak beams" {
   is_weak = [each(false, true), each(false, true), each(false, true), each(false, true)]
   var ping = steady_ping(9)
@@ -67,15 +65,16 @@ test "the heading offset is added to the heading" {
 }
 
 test "speeds are interpolated between good cells, and never toward or across a rejected one" {
-  cells = [good(1.0), good(2.0), :rejected(:weak_echo), good(4.0)].map(reading => [reading; 4])
+  cells =
+    [Reading.good(1.0), :good(2.0), :rejected(:weak_echo), :good(4.0)].map(reading => [reading; 4])
   expect read_beam(cells, 0, -0.51) == :rejected(:out_of_range)
-  expect read_beam(cells, 0, -0.5) == good(1.0)
-  expect read_beam(cells, 0, 0.25) == good(1.25)
-  expect read_beam(cells, 0, 0.75) == good(1.75)
-  expect read_beam(cells, 0, 1.49) == good(2.0)
+  expect read_beam(cells, 0, -0.5) == :good(1.0)
+  expect read_beam(cells, 0, 0.25) == :good(1.25)
+  expect read_beam(cells, 0, 0.75) == :good(1.75)
+  expect read_beam(cells, 0, 1.49) == :good(2.0)
   expect read_beam(cells, 0, 1.5) == :rejected(:weak_echo)
-  expect read_beam(cells, 0, 2.5) == good(4.0)
-  expect read_beam(cells, 0, 3.49) == good(4.0)
+  expect read_beam(cells, 0, 2.5) == :good(4.0)
+  expect read_beam(cells, 0, 3.49) == :good(4.0)
   expect read_beam(cells, 0, each(3.5, 1e300, F64.infinity())) == :rejected(:out_of_range)
 }
 
@@ -118,8 +117,8 @@ test "the fastest readings give a velocity on any head that a setup may have" (
   for signs in 0..16 {
     for lost in -1..4 {
       readings = by_beam(beam => {
-        if beam == lost { return :rejected(:missing) }
-        good(if ((signs >> beam) & 1) == 0 { 20.0 } else { -20.0 })
+        if beam == lost { return Reading.rejected(:missing) }
+        Reading.good(if ((signs >> beam) & 1) == 0 { 20.0 } else { -20.0 })
       })
 
       found = combine(1, readings, directions, none).velocity() else panic("there's no velocity")
@@ -167,7 +166,7 @@ test "rounding never makes beams disagree, on any head at any attitude" (
 ) {
   flow = vec3(F64(parts[0]), F64(parts[1]), F64(parts[2])) / 3001.0
   directions = aim(ping, Instrument { ..instrument, beams })
-  readings = by_beam(beam => good(directions[beam].dot(flow)))
+  readings = by_beam(beam => Reading.good(directions[beam].dot(flow)))
   expect combine(1, readings, directions, 1e-300).flow is :four_beams(_)
   expect combine(1, readings, directions, F64.max_value()).flow is :four_beams(_)
 }

@@ -7,12 +7,8 @@ import ./screening/settings { Positive, Settings }
 
 part proofs/screening
 
-pub data Sample { speed_m_s: F64, echo: F64 }
-pub type Reading = good(Sample) | rejected(Reason)
-
-fn Reading.sample(self) -> Sample? {
-  if self is :good(sample) { sample } else { none }
-}
+// What screening made of one beam in one cell. The speed is along the beam.
+pub type Reading = good(speed_m_s: F64) | rejected(Reason)
 
 // This is about twice the fastest tidal race. Instruments write such speeds, often -32.768 or 9999,
 // to mean that they have no reading.
@@ -84,7 +80,7 @@ fn judge(speed: F64?, strength: F64?, settings: Settings) -> Reading {
   if speed == settings.no_reading_m_s { return :rejected(:missing) }
   if not (echo >= settings.min_echo) { return :rejected(:weak_echo) }
   if not (speed_m_s.abs() <= max_speed_m_s) { return :rejected(:impossible_speed) }
-  :good(Sample { speed_m_s, echo })
+  :good(speed_m_s)
 }
 
 fn judge_cell(cell: Cell, settings: Settings) -> [Reading; 4] {
@@ -206,9 +202,6 @@ fn is_echo_spike(
   settings: Settings,
 ) -> Bool {
   proved require 0 <= at < ping.cells.size and 0 <= beam < 4
-  proved require every other in 0..4 {
-    if cell[other] is :good(peer) { identical(ping.cells[at].echo[other], some(peer.echo)) }
-  }
 
   claim if has_even_echo(ping, at, beam, instrument, settings.spike_echo) { not result } by {
     cases beam
@@ -222,8 +215,8 @@ fn is_echo_spike(
   }
 
   jump = settings.spike_echo
-  :good(sample) = cell[beam] else return false
-  own = Echo { recorded: sample.echo, offset: instrument.beams[beam].echo_offset }
+  (:good(_), some(recorded)) = (cell[beam], ping.cells[at].echo[beam]) else return false
+  own = Echo { recorded, offset: instrument.beams[beam].echo_offset }
   across = other_beams(beam, other => {
     compare_across(own, ping.cells[at].echo[other], instrument.beams[other].echo_offset, jump)
   })
@@ -231,7 +224,8 @@ fn is_echo_spike(
   if across.count(peer => peer is :as_loud) >= 2 { return false }
 
   good_across = other_beams(beam, other => {
-    compare_across(own, cell[other].sample()?.echo, instrument.beams[other].echo_offset, jump)
+    if cell[other] is :rejected(_) { return :absent }
+    compare_across(own, ping.cells[at].echo[other], instrument.beams[other].echo_offset, jump)
   })
 
   own_beam = echoes_along(ping, at, beam, clear_cells)
@@ -277,7 +271,7 @@ fn is_echo_spike(
 }
 
 fn good_speed(cells: [[Reading; 4]], at: Int, beam: Int) -> F64? {
-  (try cells.get(at))[beam].sample()?.speed_m_s
+  if (try cells.get(at))[beam] is :good(speed) { speed } else { none }
 }
 
 // Whether a reading stands out from its beam's good ones within two cells. Beside a gap or an end
@@ -348,13 +342,13 @@ fn stands_out_in_beam(
 // A fish swims, so it's faster or slower than the water around it along the beam.
 fn is_speed_spike(cells: [[Reading; 4]], at: Size, beam: Int, jump: Positive) -> Bool {
   :good(own) = cells[at][beam] else return false
-  stands_out_in_beam(cells, at, beam, speed => is_over(own.speed_m_s, speed, jump))
-    or stands_out_in_beam(cells, at, beam, speed => is_over(speed, own.speed_m_s, jump))
+  stands_out_in_beam(cells, at, beam, speed => is_over(own, speed, jump))
+    or stands_out_in_beam(cells, at, beam, speed => is_over(speed, own, jump))
 }
 
 // Whether a beam has a good reading in a cell, and something is true of its speed.
 spec fn has_speed(cells: [[Reading; 4]], at: Int, beam: Int, holds: fn(F64) -> Bool) -> Bool {
-  0 <= at < cells.size and cells[at][beam] is :good(sample) and holds(sample.speed_m_s)
+  0 <= at < cells.size and cells[at][beam] is :good(speed) and holds(speed)
 }
 
 // The four nearby readings are all good, and none of them differs.
@@ -378,7 +372,7 @@ spec fn all_others_differ(
   differs: fn(F64) -> Bool,
 ) -> Bool {
   every near, cell in cells {
-    if near != at and near != mate and cell[beam] is :good(sample) { differs(sample.speed_m_s) }
+    if near != at and near != mate and cell[beam] is :good(speed) { differs(speed) }
   }
 }
 
@@ -483,7 +477,7 @@ spec fn has_lone_loud_echo(
 // A reading with a fault is rejected for it. Any other is kept as it was read, or is a spike.
 spec fn is_judged(reading: Reading, speed: F64?, fault: Reason?) -> Bool {
   match reading {
-    :good(sample) => fault is none and identical(speed, some(sample.speed_m_s))
+    :good(kept) => fault is none and identical(speed, some(kept))
     :rejected(reason) => reason == (fault else :spike)
   }
 }
@@ -645,21 +639,17 @@ pub proof fn fast_fish_is_rejected(
   if quiet[fish.0][beam] is :good(own)
       and quiet[water.0][beam] is :good(_)
       and quiet[water.1][beam] is :good(_) {
-    prove identical(ping.cells[fish.0].speed_m_s[beam], some(own.speed_m_s))
+    prove identical(ping.cells[fish.0].speed_m_s[beam], some(own))
 
     // The other good readings are among those that the fish was required to differ from.
     prove every at, cell in quiet {
       if at != fish.0 and at != fish.1 and cell[beam] is :good(peer) {
-        if is_faster {
-          is_over(own.speed_m_s, peer.speed_m_s, jump)
-        } else {
-          is_over(peer.speed_m_s, own.speed_m_s, jump)
-        }
+        if is_faster { is_over(own, peer, jump) } else { is_over(peer, own, jump) }
       }
     } by {
       near_surface = is_near_surface(ping, at, instrument, settings)
       prove if cell[beam] is :good(peer) {
-        identical(ping.cells[at].speed_m_s[beam], some(peer.speed_m_s))
+        identical(ping.cells[at].speed_m_s[beam], some(peer))
           and own_fault(ping.cells[at], beam, settings, near_surface) is none
       }
     }

@@ -70,9 +70,7 @@ proof fn even_speed_is_no_spike(
 ) {
   require at < cells.size and cells.size == ping.cells.size and 0 <= beam < 4
   require every near in 0..cells.size {
-    if cells[near][beam] is :good(peer) {
-      identical(ping.cells[near].speed_m_s[beam], some(peer.speed_m_s))
-    }
+    if cells[near][beam] is :good(peer) { identical(ping.cells[near].speed_m_s[beam], some(peer)) }
   }
 
   claim if has_even_speed(ping, cells, at, beam, jump) { not is_speed_spike(cells, at, beam, jump) }
@@ -91,11 +89,7 @@ proof fn odd_speed_is_a_spike(
   require cells[water.0][beam] is :good(_), cells[water.1][beam] is :good(_)
   require cells[fish.0][beam] is :good(own) and every at, cell in cells {
     if at != fish.0 and at != fish.1 and cell[beam] is :good(peer) {
-      if is_faster {
-        is_over(own.speed_m_s, peer.speed_m_s, jump)
-      } else {
-        is_over(peer.speed_m_s, own.speed_m_s, jump)
-      }
+      if is_faster { is_over(own, peer, jump) } else { is_over(peer, own, jump) }
     }
   }
 
@@ -103,25 +97,13 @@ proof fn odd_speed_is_a_spike(
 
   if cells[fish.0][beam] is :good(own) {
     if is_faster {
-      prove all_others_differ(
-        cells,
-        fish.0,
-        fish.1,
-        beam,
-        speed => is_over(own.speed_m_s, speed, jump),
-      )
-      prove has_speed(cells, water.0, beam, speed => is_over(own.speed_m_s, speed, jump))
-      prove has_speed(cells, water.1, beam, speed => is_over(own.speed_m_s, speed, jump))
+      prove all_others_differ(cells, fish.0, fish.1, beam, speed => is_over(own, speed, jump))
+      prove has_speed(cells, water.0, beam, speed => is_over(own, speed, jump))
+      prove has_speed(cells, water.1, beam, speed => is_over(own, speed, jump))
     } else {
-      prove all_others_differ(
-        cells,
-        fish.0,
-        fish.1,
-        beam,
-        speed => is_over(speed, own.speed_m_s, jump),
-      )
-      prove has_speed(cells, water.0, beam, speed => is_over(speed, own.speed_m_s, jump))
-      prove has_speed(cells, water.1, beam, speed => is_over(speed, own.speed_m_s, jump))
+      prove all_others_differ(cells, fish.0, fish.1, beam, speed => is_over(speed, own, jump))
+      prove has_speed(cells, water.0, beam, speed => is_over(speed, own, jump))
+      prove has_speed(cells, water.1, beam, speed => is_over(speed, own, jump))
     }
   }
 }
@@ -139,13 +121,7 @@ proof fn echo_spikes_ignore_speeds(
 ) {
   require at < a.cells.size, 0 <= beam < 4, a.cells.size == b.cells.size
   require every near in 0..a.cells.size { identical(a.cells[near].echo, b.cells[near].echo) }
-  require every other in 0..4 {
-    identical(in_a[other].sample()?.echo, in_b[other].sample()?.echo)
-  }
-
-  require every other in 0..4 {
-    if in_a[other] is :good(peer) { identical(a.cells[at].echo[other], some(peer.echo)) }
-  }
+  require every other in 0..4 { (in_a[other] is :good(_)) == (in_b[other] is :good(_)) }
 
   claim is_echo_spike(in_a, a, at, beam, clear_cells, instrument, settings)
       == is_echo_spike(in_b, b, at, beam, clear_cells, instrument, settings) by {
@@ -182,10 +158,7 @@ proof fn cell_ignores_bad_speeds(
     in_a = judge_cell(a.cells[at], settings)
     in_b = judge_cell(b.cells[at], settings)
     prove every beam in 0..4 { is_same_or_bad(a, b, at, beam, instrument, settings) }
-    prove every beam in 0..4 {
-      identical(in_a[beam].sample()?.echo, in_b[beam].sample()?.echo)
-    }
-
+    prove every beam in 0..4 { (in_a[beam] is :good(_)) == (in_b[beam] is :good(_)) }
     prove every beam in 0..4 {
       identical(in_a[beam], in_b[beam])
         or is_echo_spike(in_a, a, at, beam, clear_cells, instrument, settings)
