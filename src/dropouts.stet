@@ -1,7 +1,8 @@
 // Bridges a gap of one cell in a beam, if the setup asks for that.
 import ./geometry { Instrument, by_beam }
 import ./ping { Ping }
-import ./screening { Reading }
+import ./screening
+import ./screening/reading { Reading, lacks_speed }
 import ./screening/settings { Settings }
 
 // Both neighbors have to be good, or half of a rejected speed would get into a velocity.
@@ -11,7 +12,7 @@ fn bridge(before: Reading, own: Reading, after: Reading) -> Reading {
 }
 
 spec fn is_dropout(ping: Ping, at: Int, beam: Int, settings: Settings) -> Bool {
-  screening.lacks_speed(ping.cells[at], beam, settings) or ping.cells[at].echo[beam] is none
+  lacks_speed(ping.cells[at], beam, settings) or ping.cells[at].echo[beam] is none
 }
 
 spec fn is_lone_dropout(ping: Ping, at: Int, beam: Int, settings: Settings) -> Bool {

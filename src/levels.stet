@@ -9,8 +9,8 @@ import ./ping { Ping }
 import ./power
 import ./reasons { Reason }
 import ./rounding
-import ./screening { Reading }
 import ./screening/ping_limits
+import ./screening/reading { Reading }
 import ./screening/settings { Positive, Settings }
 import ./velocity { BeamSpeed, Velocity }
 

@@ -1,91 +1,12 @@
 // Decides which readings can be trusted.
 import ./geometry { Instrument, by_beam }
 import ./ping { Cell, Ping }
-import ./reasons { Reason }
 import ./rounding { Millionths, is_far_above, is_over, is_over_is_exact, max_relative_error }
+import ./screening/reading { Reading, is_judged, judge_cell, own_fault }
 import ./screening/settings { Positive, Settings }
+import ./screening/surface { count_clear_cells, is_near_surface, surface_ignores_speeds }
 
 part proofs/screening
-
-// What screening made of one beam in one cell. The speed is along the beam.
-pub type Reading = good(speed_m_s: F64) | rejected(Reason)
-
-// This is about twice the fastest tidal race. Instruments write such speeds, often -32.768 or 9999,
-// to mean that they have no reading.
-const max_speed_m_s = 20.0
-
-// Some of a beam's sound leaks straight up, and its echo from the surface drowns every cell that
-// reaches farther than the surface is. That distance doesn't depend on slant or tilt.
-fn is_past_depth(cell: Int, depth_m: F64, instrument: Instrument, settings: Settings) -> Bool {
-  far_edge = instrument.first_cell_m + (F64(cell) + 0.5) * instrument.cell_size_m
-  is_over(instrument.height_m + far_edge + settings.surface_margin_m, depth_m, 0.0)
-}
-
-pub type Millimetres = Int where 0 <= it <= 11_000_000
-pub type CellNumber = Int where 0 <= it <= 11_000_000  // more 1 mm cells would reach out of any sea
-
-// With distances in whole millimetres, the depth rules a cell out exactly when it ends beyond the
-// surface less the margin.
-pub proof fn near_surface_is_exact(
-  cell: CellNumber,
-  instrument: Instrument,
-  settings: Settings,
-  depth: Millimetres,
-  height: Millimetres,
-  first: Millimetres,
-  size: Millimetres,
-  margin: Millimetres,
-) {
-  require instrument.height_m == F64(height) / 1e3, instrument.first_cell_m == F64(first) / 1e3
-  require instrument.cell_size_m == F64(size) / 1e3, settings.surface_margin_m == F64(margin) / 1e3
-
-  spec twice_reach = 2 * (height + first + margin) + (2 * cell + 1) * size
-  claim is_past_depth(cell, F64(depth) / 1e3, instrument, settings) == (twice_reach > 2 * depth)
-
-  length = (F64(cell) + 0.5) * instrument.cell_size_m
-  reach = instrument.height_m + (instrument.first_cell_m + length) + settings.surface_margin_m
-  prove (length - F64((2 * cell + 1) * size) / 2e3).abs() <= length * 1e-15
-  prove (reach - F64(twice_reach) / 2e3).abs() <= reach * 3e-15
-  close_reach_is_enough(reach, twice_reach, depth)
-}
-
-// The surface is loud in every beam at once, where a fish is in one or two. One beam may be dead.
-fn is_surface_echo(cell: Cell, before: Cell, rise: Positive) -> Bool {
-  risen = by_beam(beam => {
-    cell.echo[beam] is some(own) and before.echo[beam] is some(below) and is_over(own, below, rise)
-  })
-
-  risen.count(has_risen => has_risen) >= 3
-}
-
-// Returns how many of a ping's cells come before the first that's near the surface.
-fn count_clear_cells(ping: Ping, instrument: Instrument, settings: Settings) -> Size {
-  claim result <= ping.cells.size
-  claim every at in 0..ping.cells.size {
-    is_near_surface(ping, at, instrument, settings) == (at >= result)
-  }
-
-  for at, cell in ping.cells {
-    if is_past_depth(at, ping.depth_m, instrument, settings) { return at }
-    rise = settings.surface_rise else continue
-    if at > 0 and is_surface_echo(cell, ping.cells[at - 1], rise) { return at }
-  }
-
-  ping.cells.size
-}
-
-// Judges a reading by its own numbers.
-fn judge(speed: F64?, strength: F64?, settings: Settings) -> Reading {
-  (some(speed_m_s), some(echo)) = (speed, strength) else return :rejected(:missing)
-  if speed == settings.no_reading_m_s { return :rejected(:missing) }
-  if not (echo >= settings.min_echo) { return :rejected(:weak_echo) }
-  if not (speed_m_s.abs() <= max_speed_m_s) { return :rejected(:impossible_speed) }
-  :good(speed_m_s)
-}
-
-fn judge_cell(cell: Cell, settings: Settings) -> [Reading; 4] {
-  by_beam(beam => judge(cell.speed_m_s[beam], cell.echo[beam], settings))
-}
 
 // An offset is kept apart from its echo, since a sum near 0 wouldn't show how much rounding to
 // allow for.
@@ -376,37 +297,6 @@ spec fn all_others_differ(
   }
 }
 
-// At least three beams are much louder in this cell than they were in the one before.
-spec fn has_surface_echo(ping: Ping, at: Int, settings: Settings) -> Bool {
-  0 < at < ping.cells.size
-    and settings.surface_rise is some(rise)
-    and [0, 1, 2, 3].count(beam => {
-      is_far_above(ping.cells[at].echo[beam], ping.cells[at - 1].echo[beam], rise)
-    }) >= 3
-}
-
-// Either the depth or an echo puts the surface in this cell or before it.
-spec fn is_near_surface(ping: Ping, at: Int, instrument: Instrument, settings: Settings) -> Bool {
-  any nearer in 0..=at {
-    is_past_depth(nearer, ping.depth_m, instrument, settings)
-      or has_surface_echo(ping, nearer, settings)
-  }
-}
-
-// The speed is null, or the instrument's code for that.
-pub spec fn lacks_speed(cell: Cell, beam: Int, settings: Settings) -> Bool {
-  cell.speed_m_s[beam] is none or cell.speed_m_s[beam] == settings.no_reading_m_s
-}
-
-// The first thing that's wrong with a reading, apart from how it compares with others.
-spec fn own_fault(cell: Cell, beam: Int, settings: Settings, near_surface: Bool) -> Reason? {
-  if near_surface { return :near_surface }
-  if lacks_speed(cell, beam, settings) { return :missing }
-  (some(speed), some(echo)) = (cell.speed_m_s[beam], cell.echo[beam]) else return :missing
-  if not (echo >= settings.min_echo) { return :weak_echo }
-  if -20.0 <= speed <= 20.0 { none } else { :impossible_speed }
-}
-
 // Whether something is true of each of the ping's other cells within two of this one.
 spec fn all_nearby(ping: Ping, at: Int, holds: fn(Cell) -> Bool) -> Bool {
   [at - 2, at - 1, at + 1, at + 2].all(
@@ -472,14 +362,6 @@ spec fn has_lone_loud_echo(
   quieter_beams(ping.cells[at], beam, instrument, jump) >= 2 and all_nearby(ping, at, near => {
     near.echo[beam] is none or is_far_above(ping.cells[at].echo[beam], near.echo[beam], jump)
   })
-}
-
-// A reading with a fault is rejected for it. Any other is kept as it was read, or is a spike.
-spec fn is_judged(reading: Reading, speed: F64?, fault: Reason?) -> Bool {
-  match reading {
-    :good(kept) => fault is none and identical(speed, some(kept))
-    :rejected(reason) => reason == (fault else :spike)
-  }
 }
 
 // Screens a cell for everything but spikes in speed.

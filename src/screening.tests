@@ -1,59 +1,10 @@
 import random
-import ./fixtures { instrument, steady_ping, usual }
-
-// Lists each rejected reading's cell, beam and reason.
-fn rejections(
-  ping: Ping,
-  settings: Settings = usual,
-  offsets: [F64; 4] = [0.0; 4],
-) -> List<(Int, Int, Reason)> {
-  beams = by_beam(beam => geometry.Beam { ..instrument.beams[beam], echo_offset: offsets[beam] })
-  var found = List<(Int, Int, Reason)>()
-  for cell, readings in screen(ping, Instrument { ..instrument, beams }, settings) {
-    for beam, reading in readings {
-      if reading is :rejected(reason) { found.push((cell, beam, reason)) }
-    }
-  }
-
-  found
-}
+import ./fixtures { steady_ping, usual }
+import ./reasons { Reason }
+import ./screening/helpers { Fault, rejections, spikes, spoil, thousandths }
 
 expect rejections(steady_ping(0)) == []
 expect rejections(steady_ping(9)) == []
-
-test "an echo is weak only below the threshold" {
-  var ping = steady_ping(3)
-  ping.cells[1].echo = [50.0, 50.0, 49.9, 50.0]
-  expect rejections(ping) == [(1, 2, :weak_echo)]
-}
-
-test "a reading needs both its speed and its echo" {
-  var ping = steady_ping(3)
-  ping.cells[0].speed_m_s[1] = none
-  ping.cells[2].echo[3] = none
-  expect rejections(ping) == [(0, 1, :missing), (2, 3, :missing)]
-}
-
-test "an instrument's code for no reading isn't taken as a speed" {
-  var ping = steady_ping(1)
-  ping.cells[0].speed_m_s = [-32.768, 20.0, -20.0, 1e308]
-  expect rejections(ping) == [(0, 0, :impossible_speed), (0, 3, :impossible_speed)]
-}
-
-test "a cell is near the surface once its far edge is farther than the surface" {
-  // The last cell ends 10 m from the transducers, which are 0.5 m up.
-  last_cell = List.filled_by(4, beam => (8, Int(beam), Reason.near_surface))
-  expect rejections(steady_ping(9, depth_m: 10.5)) == []
-  expect rejections(steady_ping(9, depth_m: 10.49)) == last_cell
-
-  waves = Settings { ..usual, surface_margin_m: 2.0 }
-  expect rejections(steady_ping(9, depth_m: 12.5), waves) == []
-  expect rejections(steady_ping(9, depth_m: 12.49), waves) == last_cell
-}
-
-test "nothing is kept when the tide leaves the instrument dry" {
-  expect rejections(steady_ping(3, depth_m: 0.0)).count(found => found.2 == :near_surface) == 12
-}
 
 test "a loud echo in one beam is a spike, in any cell" {
   (cell, beam) = (each(0..5), each(0..4))
@@ -111,24 +62,6 @@ test "a jump in speed in the first cell is a spike, though the second is weak" {
   ping.cells[0].speed_m_s[1] = 6.0
   ping.cells[1].echo[1] = 40.0
   expect rejections(ping) == [(0, 1, :spike), (1, 1, :weak_echo)]
-}
-
-// The ways in which a beam can fail to give a reading, or not.
-type Fault = sound | faded | no_speed | coded_speed | no_echo
-
-fn spoil(edit ping: Ping, at: Int, beam: Int, fault: Fault) {
-  edit cell = ping.cells[at]
-  match fault {
-    :sound => {}
-    :faded => cell.echo[beam] = 45.0
-    :no_speed => cell.speed_m_s[beam] = none
-    :coded_speed => cell.speed_m_s[beam] = -32.768
-    :no_echo => cell.echo[beam] = none
-  }
-}
-
-fn spikes(ping: Ping, settings: Settings = usual) -> List<(Int, Int)> {
-  rejections(ping, settings).filter(found => found.2 == :spike).map(found => (found.0, found.1))
 }
 
 test "whatever is wrong with the beams beside it, a fish is a spike and plain water isn't" {
@@ -238,9 +171,6 @@ test "the surface's echo doesn't hide a fish below it" {
   expect spikes(ping) == [(2, 0)]
 }
 
-// The number that's read from input that has this many thousandths.
-fn thousandths(count: Int) -> F64 { F64.from_decimal(count, -3) }
-
 test "a speed of 2.2 among speeds of 1.2 isn't over 1 above them" {
   var ping = steady_ping(5)
   for at, edit cell in ping.cells {
@@ -277,29 +207,6 @@ test "a jump in echo is a spike from just over the threshold, whatever its digit
   }
 }
 
-test "a rise in echo is the surface from just over the threshold, whatever its digits" {
-  rise = each(300, 12_700, 40_000)
-  settings = Settings { ..usual, min_echo: -90.0, surface_rise: thousandths(rise) }
-  for water in -90_000..200_000 by 1300 {
-    var ping = steady_ping(2)
-    ping.cells[0].echo = [thousandths(water); 4]
-    ping.cells[1].echo = [thousandths(water + rise); 4]
-    expect rejections(ping, settings) == []
-    ping.cells[1].echo = [thousandths(water + rise + 1); 4]
-    expect rejections(ping, settings)
-      == List.filled_by(4, beam => (1, Int(beam), Reason.near_surface))
-  }
-}
-
-test "an offset neither saves a weak echo nor makes one weak" {
-  var ping = steady_ping(3), offsets = [0.0; 4]
-  beam = each(0..4)
-  for edit cell in ping.cells { cell.echo[beam] = 50.0 }
-  ping.cells[1].echo[beam] = 49.9
-  offsets[beam] = each(50.0, -50.0)
-  expect rejections(ping, usual, offsets) == [(1, beam, :weak_echo)]
-}
-
 test "an offset that all the beams share changes nothing, however large" {
   var ping = steady_ping(5)
   ping.cells[1].echo[0] = 130.0
@@ -325,20 +232,6 @@ test "an echo and its offset are a spike from just over the threshold, even wher
       ping.cells[2].echo[0] = thousandths(recorded[0] + jump + 1)
       expect rejections(ping, settings, offsets) == [(2, 0, :spike)]
     }
-  }
-}
-
-test "a cell that ends exactly at the surface less the margin is kept" {
-  deployed = Instrument { ..instrument, height_m: 0.7, first_cell_m: 1.7, cell_size_m: 1.1 }
-  waves = Settings { ..usual, surface_margin_m: 1.0 }
-  cells = screen(steady_ping(24, depth_m: 28.15), deployed, waves)
-  expect cells[22].all(reading => reading is :good(_))
-  expect cells[23].all(reading => reading == :rejected(:near_surface))
-
-  for at in 0..9000 {
-    depth_mm = 3950 + at * 1100
-    expect not is_past_depth(at, thousandths(depth_mm), deployed, waves)
-    expect is_past_depth(at, thousandths(depth_mm - 1), deployed, waves)
   }
 }
 

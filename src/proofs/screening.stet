@@ -1,17 +1,6 @@
 // Lemmas that only screening's own proofs use.
 part of screening
 
-// The rounding in a cell's reach is under the allowance for it, and both are far under half a
-// millimetre.
-proof fn close_reach_is_enough(reach: F64, twice_reach: Int, depth: Millimetres) {
-  require 0.0 <= reach <= 1e12, 1 <= twice_reach <= 1_000_000_000_000_000
-  require (reach - F64(twice_reach) / 2e3).abs() <= reach * 3e-15
-
-  claim is_over(reach, F64(depth) / 1e3, 0.0) == (twice_reach > 2 * depth)
-
-  prove if twice_reach > 2 * depth { reach > F64(depth) / 1e3 + 4e-4 }
-}
-
 // Where two echoes and their offsets are exactly a threshold apart, any excess is within the
 // allowance.
 proof fn tie_is_within_rounding(
@@ -129,13 +118,6 @@ proof fn echo_spikes_ignore_speeds(
   }
 
   prove identical(echoes_along(a, at, beam, clear_cells), echoes_along(b, at, beam, clear_cells))
-}
-
-proof fn surface_ignores_speeds(a: Ping, b: Ping, instrument: Instrument, settings: Settings) {
-  require a.cells.size == b.cells.size, identical(a.depth_m, b.depth_m)
-  require every at in 0..a.cells.size { identical(a.cells[at].echo, b.cells[at].echo) }
-
-  claim count_clear_cells(a, instrument, settings) == count_clear_cells(b, instrument, settings)
 }
 
 proof fn cell_ignores_bad_speeds(
