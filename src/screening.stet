@@ -1,195 +1,14 @@
 // Decides which readings can be trusted.
 import ./geometry { Instrument, by_beam }
-import ./ping { Cell, Ping }
-import ./rounding { Millionths, is_far_above, is_over, is_over_is_exact, max_relative_error }
+import ./ping { Ping }
+import ./rounding { is_far_above, is_over }
+import ./screening/echo_spikes { has_even_echo, has_lone_loud_echo, is_echo_spike }
+import ./screening/majority { is_most }
 import ./screening/reading { Reading, is_judged, judge_cell, own_fault }
 import ./screening/settings { Positive, Settings }
 import ./screening/surface { count_clear_cells, is_near_surface, surface_ignores_speeds }
 
 part proofs/screening
-
-// An offset is kept apart from its echo, since a sum near 0 wouldn't show how much rounding to
-// allow for.
-data Echo { recorded: F64, offset: F64 }
-
-fn Echo.is_louder(self, other: Echo, jump: F64) -> Bool {
-  if @offset == other.offset { return is_over(@recorded, other.recorded, jump) }
-  largest = max(max(@recorded.abs(), other.recorded.abs()), max(@offset.abs(), other.offset.abs()))
-  (@recorded - other.recorded) + (@offset - other.offset) - jump > largest * max_relative_error
-}
-
-// Rounding never decides whether one echo and its offset are over a threshold above another's.
-pub proof fn is_louder_is_exact(
-  echo: Millionths,
-  offset: Millionths,
-  peer_echo: Millionths,
-  peer_offset: Millionths,
-  jump: Millionths,
-) {
-  spec own = Echo { recorded: F64(echo) / 1e6, offset: F64(offset) / 1e6 }
-  spec peer = Echo { recorded: F64(peer_echo) / 1e6, offset: F64(peer_offset) / 1e6 }
-  spec exact = (echo + offset) - (peer_echo + peer_offset)
-  claim own.is_louder(peer, F64(jump) / 1e6) == (exact > jump)
-
-  if offset == peer_offset {
-    is_over_is_exact(echo, peer_echo, jump)
-  } else {
-    prove if offset > peer_offset { own.offset - peer.offset > 5e-7 }
-    prove if offset < peer_offset { own.offset - peer.offset < -5e-7 }
-    prove own.offset > peer.offset or own.offset < peer.offset
-    excess = (own.recorded - peer.recorded) + (own.offset - peer.offset) - F64(jump) / 1e6
-    largest =
-      max(max(own.recorded.abs(), peer.recorded.abs()), max(own.offset.abs(), peer.offset.abs()))
-    prove if exact > jump { excess > 5e-7 }
-    prove if exact < jump { excess < -5e-7 }
-    prove 1e-7 <= largest <= 1.1e6
-    if exact == jump {
-      tie_is_within_rounding(echo, offset, peer_echo, peer_offset, jump, largest)
-    }
-  }
-}
-
-// A value stands out if it differs from at least two of its peers, and from more than half of them.
-// That leaves alone both sides of a shear layer, and the neighbors of a spike.
-fn is_most(differing: Int, peers: Int) -> Bool { differing >= 2 and differing * 2 > peers }
-
-// How another echo compares with the one that's being judged.
-type Peer = absent | quieter | as_loud
-
-fn stands_out(peers: [Peer]) -> Bool {
-  is_most(peers.count(peer => peer is :quieter), peers.count(peer => peer is not :absent))
-}
-
-fn compare_across(own: Echo, echo: F64?, offset: F64, jump: Positive) -> Peer {
-  recorded = echo else return :absent
-  if own.is_louder(Echo { recorded, offset }, jump) { :quieter } else { :as_loud }
-}
-
-// Within one beam, its offset cancels.
-fn compare_along(own: Echo, echo: F64?, jump: Positive) -> Peer {
-  recorded = echo else return :absent
-  if is_over(own.recorded, recorded, jump) { :quieter } else { :as_loud }
-}
-
-fn other_beams(beam: Int, value: fn(Int) -> Peer) -> [Peer; 3] {
-  [value((beam + 1) % 4), value((beam + 2) % 4), value((beam + 3) % 4)]
-}
-
-fn within_two_cells(value: fn(Int) -> Peer) -> [Peer; 4] {
-  [value(-2), value(-1), value(1), value(2)]
-}
-
-fn by_offset(value: fn(Int) -> F64?) -> [F64?; 9] {
-  [value(-4), value(-3), value(-2), value(-1), value(0), value(1), value(2), value(3), value(4)]
-}
-
-// Returns a beam's echoes from four cells before one to four after it.
-fn echoes_along(ping: Ping, at: Int, beam: Int, clear_cells: Size) -> [F64?; 9] {
-  proved require 0 <= at < ping.cells.size and 0 <= beam < 4
-
-  by_offset(offset => {
-    // The surface's echo says nothing of how loud the water is.
-    if at + offset >= clear_cells { return none }
-    (try ping.cells.get(at + offset)).echo[beam]
-  })
-}
-
-// Whether the middle of nine echoes along a beam is in a run of up to four, with a much quieter
-// echo just past one end, and another or none just past the other. A longer run looks like a good
-// beam beside blocked ones.
-fn is_in_short_run(echoes: [F64?; 9], jump: Positive) -> Bool {
-  own = echoes[4] else return false
-  for before in 0..4 {
-    for after in 5..=before + 5 {
-      past_ends = [echoes[before], echoes[after]]
-      quieter = past_ends.count(peer => peer is some(echo) and is_over(own, echo, jump))
-      if quieter > 0 and quieter == past_ends.count(peer => peer is not none) { return true }
-    }
-  }
-
-  false
-}
-
-// A fish is in one or two beams, so it's louder than the others at the same distance. A rejected
-// beam may be quiet because the water is, or because it's blocked, so its echo only counts along
-// with those of the nearby cells in the fish's own beam.
-fn is_echo_spike(
-  cell: [Reading; 4],
-  ping: Ping,
-  at: Int,
-  beam: Int,
-  clear_cells: Size,
-  instrument: Instrument,
-  settings: Settings,
-) -> Bool {
-  proved require 0 <= at < ping.cells.size and 0 <= beam < 4
-
-  claim if has_even_echo(ping, at, beam, instrument, settings.spike_echo) { not result } by {
-    cases beam
-  }
-
-  claim if has_lone_loud_echo(ping, at, beam, instrument, settings.spike_echo)
-      and cell[beam] is :good(_) {
-    result
-  } by {
-    cases beam
-  }
-
-  jump = settings.spike_echo
-  (:good(_), some(recorded)) = (cell[beam], ping.cells[at].echo[beam]) else return false
-  own = Echo { recorded, offset: instrument.beams[beam].echo_offset }
-  across = other_beams(beam, other => {
-    compare_across(own, ping.cells[at].echo[other], instrument.beams[other].echo_offset, jump)
-  })
-
-  if across.count(peer => peer is :as_loud) >= 2 { return false }
-
-  good_across = other_beams(beam, other => {
-    if cell[other] is :rejected(_) { return :absent }
-    compare_across(own, ping.cells[at].echo[other], instrument.beams[other].echo_offset, jump)
-  })
-
-  own_beam = echoes_along(ping, at, beam, clear_cells)
-  along = within_two_cells(step => compare_along(own, own_beam[4 + step], jump))
-
-  prove identical(ping.cells[at].echo[beam], some(own.recorded))
-  prove if has_lone_loud_echo(ping, at, beam, instrument, jump) {
-    [own_beam[2], own_beam[3], own_beam[5], own_beam[6]].all(
-      echo => echo is none or is_far_above(own.recorded, echo, jump)
-    )
-  }
-
-  prove if has_even_echo(ping, at, beam, instrument, jump) {
-    along.all(peer => peer is not :quieter)
-  }
-
-  prove if has_even_echo(ping, at, beam, instrument, jump) {
-    across.all(peer => peer is not :quieter)
-  } by {
-    cases beam
-  }
-
-  prove if has_even_echo(ping, at, beam, instrument, jump) {
-    good_across.all(peer => peer is not :quieter)
-  } by {
-    cases beam
-  }
-
-  prove if has_lone_loud_echo(ping, at, beam, instrument, jump) {
-    along.all(peer => peer is not :as_loud)
-  }
-
-  prove if has_lone_loud_echo(ping, at, beam, instrument, jump) {
-    across.count(peer => peer is :quieter) >= 2
-  } by {
-    cases beam
-  }
-
-  around = [across[0], across[1], across[2], along[0], along[1], along[2], along[3]]
-  stands_out(good_across)
-    or stands_out(around)
-    or (across.has(:quieter) and is_in_short_run(own_beam, jump))
-}
 
 fn good_speed(cells: [[Reading; 4]], at: Int, beam: Int) -> F64? {
   if (try cells.get(at))[beam] is :good(speed) { speed } else { none }
@@ -297,39 +116,6 @@ spec fn all_others_differ(
   }
 }
 
-// Whether something is true of each of the ping's other cells within two of this one.
-spec fn all_nearby(ping: Ping, at: Int, holds: fn(Cell) -> Bool) -> Bool {
-  [at - 2, at - 1, at + 1, at + 2].all(
-    near => near < 0 or near >= ping.cells.size or holds(ping.cells[near])
-  )
-}
-
-spec fn quieter_beams(cell: Cell, beam: Int, instrument: Instrument, jump: Positive) -> Int {
-  echo = cell.echo[beam] else return 0
-  own = Echo { recorded: echo, offset: instrument.beams[beam].echo_offset }
-  [0, 1, 2, 3].count(other => {
-    other != beam
-      and cell.echo[other] is some(recorded)
-      and own.is_louder(Echo { recorded, offset: instrument.beams[other].echo_offset }, jump)
-  })
-}
-
-// No echo around this one is much quieter.
-spec fn has_even_echo(
-  ping: Ping,
-  at: Int,
-  beam: Int,
-  instrument: Instrument,
-  jump: Positive,
-) -> Bool {
-  quieter_beams(ping.cells[at], beam, instrument, jump) == 0
-    and all_nearby(
-      ping,
-      at,
-      near => not is_far_above(ping.cells[at].echo[beam], near.echo[beam], jump),
-    )
-}
-
 // No speed in this beam is much different, apart from those of faulty readings. If the four nearby
 // readings were all kept, only they matter.
 spec fn has_even_speed(
@@ -348,20 +134,6 @@ spec fn has_even_speed(
       or not (is_far_above(own, cell.speed_m_s[beam], jump)
         or is_far_above(cell.speed_m_s[beam], own, jump))
   }
-}
-
-// This echo is much louder than two other beams', and than each nearby one in its own beam. It
-// doesn't matter whether those readings are good.
-spec fn has_lone_loud_echo(
-  ping: Ping,
-  at: Int,
-  beam: Int,
-  instrument: Instrument,
-  jump: Positive,
-) -> Bool {
-  quieter_beams(ping.cells[at], beam, instrument, jump) >= 2 and all_nearby(ping, at, near => {
-    near.echo[beam] is none or is_far_above(ping.cells[at].echo[beam], near.echo[beam], jump)
-  })
 }
 
 // Screens a cell for everything but spikes in speed.

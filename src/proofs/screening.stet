@@ -1,55 +1,6 @@
 // Lemmas that only screening's own proofs use.
 part of screening
 
-// Where two echoes and their offsets are exactly a threshold apart, any excess is within the
-// allowance.
-proof fn tie_is_within_rounding(
-  echo: Millionths,
-  offset: Millionths,
-  peer_echo: Millionths,
-  peer_offset: Millionths,
-  jump: Millionths,
-  largest: F64,
-) {
-  require (echo + offset) - (peer_echo + peer_offset) == jump, 1e-7 <= largest <= 1.1e6
-  require (F64(echo) / 1e6).abs() <= largest, (F64(peer_echo) / 1e6).abs() <= largest
-  require (F64(offset) / 1e6).abs() <= largest, (F64(peer_offset) / 1e6).abs() <= largest
-
-  claim (F64(echo) / 1e6 - F64(peer_echo) / 1e6)
-      + (F64(offset) / 1e6 - F64(peer_offset) / 1e6)
-      - F64(jump) / 1e6
-    <= largest * max_relative_error
-
-  in_echo = F64(echo) / 1e6 - F64(peer_echo) / 1e6
-  in_offset = F64(offset) / 1e6 - F64(peer_offset) / 1e6
-  prove (in_echo - F64(echo - peer_echo) / 1e6).abs() <= largest * 2e-15
-  prove (in_offset - F64(offset - peer_offset) / 1e6).abs() <= largest * 2e-15
-  prove in_echo.abs() <= largest * 2.1 and in_offset.abs() <= largest * 2.1
-  close_parts_are_enough(in_echo, in_offset, echo - peer_echo, offset - peer_offset, jump, largest)
-}
-
-proof fn close_parts_are_enough(
-  a: F64,
-  b: F64,
-  exact_a: Int,
-  exact_b: Int,
-  total: Millionths,
-  largest: F64,
-) {
-  require exact_a.abs() <= 2_000_000_000_000, exact_b.abs() <= 2_000_000_000_000
-  require exact_a + exact_b == total, 1e-7 <= largest <= 1.1e6
-  require a.abs() <= largest * 2.1, (a - F64(exact_a) / 1e6).abs() <= largest * 2e-15
-  require b.abs() <= largest * 2.1, (b - F64(exact_b) / 1e6).abs() <= largest * 2e-15
-
-  claim a + b - F64(total) / 1e6 <= largest * max_relative_error
-
-  excess = a + b - F64(total) / 1e6
-  prove a.abs() <= 3e6 and b.abs() <= 3e6
-  prove if exact_a >= 0 and exact_b >= 0 { excess <= largest * max_relative_error }
-  prove if exact_a < 0 and exact_b < 0 { excess <= largest * max_relative_error }
-  prove if exact_a >= 0 and exact_b < 0 and total >= 0 { excess <= largest * max_relative_error }
-}
-
 proof fn even_speed_is_no_spike(
   ping: Ping,
   cells: List<[Reading; 4]>,
@@ -97,29 +48,6 @@ proof fn odd_speed_is_a_spike(
   }
 }
 
-proof fn echo_spikes_ignore_speeds(
-  a: Ping,
-  b: Ping,
-  in_a: [Reading; 4],
-  in_b: [Reading; 4],
-  at: Size,
-  beam: Int,
-  clear_cells: Size,
-  instrument: Instrument,
-  settings: Settings,
-) {
-  require at < a.cells.size, 0 <= beam < 4, a.cells.size == b.cells.size
-  require every near in 0..a.cells.size { identical(a.cells[near].echo, b.cells[near].echo) }
-  require every other in 0..4 { (in_a[other] is :good(_)) == (in_b[other] is :good(_)) }
-
-  claim is_echo_spike(in_a, a, at, beam, clear_cells, instrument, settings)
-      == is_echo_spike(in_b, b, at, beam, clear_cells, instrument, settings) by {
-    cases beam
-  }
-
-  prove identical(echoes_along(a, at, beam, clear_cells), echoes_along(b, at, beam, clear_cells))
-}
-
 proof fn cell_ignores_bad_speeds(
   a: Ping,
   b: Ping,
@@ -150,7 +78,9 @@ proof fn cell_ignores_bad_speeds(
       is_echo_spike(in_a, a, at, beam, clear_cells, instrument, settings)
         == is_echo_spike(in_b, b, at, beam, clear_cells, instrument, settings)
     } by {
-      echo_spikes_ignore_speeds(a, b, in_a, in_b, at, beam, clear_cells, instrument, settings)
+      echo_spikes.echo_spikes_ignore_speeds(
+        a, b, in_a, in_b, at, beam, clear_cells, instrument, settings,
+      )
     }
   }
 }
