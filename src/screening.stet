@@ -1,140 +1,13 @@
-// Decides which readings can be trusted.
+// Decides which readings can be trusted. Each rule has a module in screening/. This one applies
+// them in order, and proves what holds of them together.
 import ./geometry { Instrument, by_beam }
 import ./ping { Ping }
 import ./rounding { is_far_above, is_over }
 import ./screening/echo_spikes { has_even_echo, has_lone_loud_echo, is_echo_spike }
-import ./screening/majority { is_most }
 import ./screening/reading { Reading, is_judged, judge_cell, own_fault }
-import ./screening/settings { Positive, Settings }
-import ./screening/surface { count_clear_cells, is_near_surface, surface_ignores_speeds }
-
-part proofs/screening
-
-fn good_speed(cells: [[Reading; 4]], at: Int, beam: Int) -> F64? {
-  if (try cells.get(at))[beam] is :good(speed) { speed } else { none }
-}
-
-// Whether a reading stands out from its beam's good ones within two cells. Beside a gap or an end
-// of the beam those may be too few to tell, so it's also compared with the nearest four.
-fn stands_out_in_beam(
-  cells: [[Reading; 4]],
-  at: Size,
-  beam: Int,
-  differs: fn(F64) -> Bool,
-) -> Bool {
-  proved require at < cells.size and 0 <= beam < 4
-
-  claim if result {
-    any near in 0..cells.size { has_speed(cells, near, beam, differs) }
-  }
-
-  claim if is_among_alike(cells, at, beam, differs) { not result }
-  claim every mate: Int, first: Int, second: Int {
-    if first < second
-        and first != at
-        and second != at
-        and has_speed(cells, first, beam, differs)
-        and has_speed(cells, second, beam, differs)
-        and all_others_differ(cells, at, mate, beam, differs) {
-      result
-    }
-  }
-
-  var peers = 0, differing = 0
-  for reach in 1..cells.size {
-    invariant 0 <= differing <= peers < 4
-    invariant if differing > 0 {
-      any near in 0..cells.size { has_speed(cells, near, beam, differs) }
-    }
-
-    invariant if is_among_alike(cells, at, beam, differs) {
-      differing == 0 and peers == 2 * (reach - 1)
-    }
-
-    invariant every mate: Int {
-      if all_others_differ(cells, at, mate, beam, differs) {
-        peers - differing <= if (mate - at).abs() < reach { 1 } else { 0 }
-      }
-    }
-
-    invariant every first in 0..cells.size {
-      if 0 < (first - at).abs() < reach and has_speed(cells, first, beam, differs) {
-        differing >= 1 and every second in first + 1..cells.size {
-          if 0 < (second - at).abs() < reach and has_speed(cells, second, beam, differs) {
-            differing >= 2
-          }
-        }
-      }
-    }
-
-    for near in [at - reach, at + reach] {
-      speed = good_speed(cells, near, beam) else continue
-      peers += 1
-      if differs(speed) { differing += 1 }
-    }
-
-    if peers >= 4 or (reach == 2 and is_most(differing, peers)) { break }
-  }
-
-  is_most(differing, peers)
-}
-
-// A fish swims, so it's faster or slower than the water around it along the beam.
-fn is_speed_spike(cells: [[Reading; 4]], at: Size, beam: Int, jump: Positive) -> Bool {
-  :good(own) = cells[at][beam] else return false
-  stands_out_in_beam(cells, at, beam, speed => is_over(own, speed, jump))
-    or stands_out_in_beam(cells, at, beam, speed => is_over(speed, own, jump))
-}
-
-// Whether a beam has a good reading in a cell, and something is true of its speed.
-spec fn has_speed(cells: [[Reading; 4]], at: Int, beam: Int, holds: fn(F64) -> Bool) -> Bool {
-  0 <= at < cells.size and cells[at][beam] is :good(speed) and holds(speed)
-}
-
-// The four nearby readings are all good, and none of them differs.
-spec fn is_among_alike(
-  cells: [[Reading; 4]],
-  at: Int,
-  beam: Int,
-  differs: fn(F64) -> Bool,
-) -> Bool {
-  [at - 2, at - 1, at + 1, at + 2].all(
-    near => has_speed(cells, near, beam, speed => not differs(speed))
-  )
-}
-
-// Each of a beam's good readings differs, apart from those in two cells.
-spec fn all_others_differ(
-  cells: [[Reading; 4]],
-  at: Int,
-  mate: Int,
-  beam: Int,
-  differs: fn(F64) -> Bool,
-) -> Bool {
-  every near, cell in cells {
-    if near != at and near != mate and cell[beam] is :good(speed) { differs(speed) }
-  }
-}
-
-// No speed in this beam is much different, apart from those of faulty readings. If the four nearby
-// readings were all kept, only they matter.
-spec fn has_even_speed(
-  ping: Ping,
-  screened: [[Reading; 4]],
-  at: Int,
-  beam: Int,
-  jump: Positive,
-) -> Bool {
-  own = ping.cells[at].speed_m_s[beam]
-  is_surrounded =
-    [at - 2, at - 1, at + 1, at + 2].all(near => has_speed(screened, near, beam, _ => true))
-  every near, cell in ping.cells {
-    (is_surrounded and (near - at).abs() > 2)
-      or (screened[near][beam] is :rejected(reason) and reason != :spike)
-      or not (is_far_above(own, cell.speed_m_s[beam], jump)
-        or is_far_above(cell.speed_m_s[beam], own, jump))
-  }
-}
+import ./screening/settings { Settings }
+import ./screening/speed_spikes { has_even_speed, is_speed_spike }
+import ./screening/surface { count_clear_cells, is_near_surface }
 
 // Screens a cell for everything but spikes in speed.
 fn screen_cell(
@@ -229,7 +102,7 @@ pub fn screen(ping: Ping, instrument: Instrument, settings: Settings) -> List<[R
       }
     }
   } by {
-    even_speed_is_no_spike(ping, quiet, at, beam, settings.spike_speed_m_s)
+    speed_spikes.even_speed_is_no_spike(ping, quiet, at, beam, settings.spike_speed_m_s)
   }
 
   screened = List.filled_by(quiet.size, at => {
@@ -308,7 +181,7 @@ pub proof fn fast_fish_is_rejected(
       }
     }
 
-    odd_speed_is_a_spike(quiet, beam, fish, water, is_faster, jump)
+    speed_spikes.odd_speed_is_a_spike(quiet, beam, fish, water, is_faster, jump)
   }
 }
 
@@ -353,7 +226,7 @@ pub proof fn screen_ignores_bad_speeds(
 
   claim identical(screen(a, instrument, settings), screen(b, instrument, settings))
 
-  surface_ignores_speeds(a, b, instrument, settings)
+  surface.surface_ignores_speeds(a, b, instrument, settings)
   clear_cells = count_clear_cells(a, instrument, settings)
   prove every at in 0..a.cells.size {
     identical(
@@ -362,5 +235,42 @@ pub proof fn screen_ignores_bad_speeds(
     )
   } by {
     cell_ignores_bad_speeds(a, b, at, clear_cells, instrument, settings)
+  }
+}
+
+proof fn cell_ignores_bad_speeds(
+  a: Ping,
+  b: Ping,
+  at: Size,
+  clear_cells: Size,
+  instrument: Instrument,
+  settings: Settings,
+) {
+  require differ_only_in_bad_speeds(a, b, instrument, settings), at < a.cells.size
+  require is_near_surface(a, at, instrument, settings) == (at >= clear_cells)
+
+  claim identical(
+    screen_cell(a, at, clear_cells, instrument, settings),
+    screen_cell(b, at, clear_cells, instrument, settings),
+  )
+
+  if at < clear_cells {
+    in_a = judge_cell(a.cells[at], settings)
+    in_b = judge_cell(b.cells[at], settings)
+    prove every beam in 0..4 { is_same_or_bad(a, b, at, beam, instrument, settings) }
+    prove every beam in 0..4 { (in_a[beam] is :good(_)) == (in_b[beam] is :good(_)) }
+    prove every beam in 0..4 {
+      identical(in_a[beam], in_b[beam])
+        or is_echo_spike(in_a, a, at, beam, clear_cells, instrument, settings)
+    }
+
+    prove every beam in 0..4 {
+      is_echo_spike(in_a, a, at, beam, clear_cells, instrument, settings)
+        == is_echo_spike(in_b, b, at, beam, clear_cells, instrument, settings)
+    } by {
+      echo_spikes.echo_spikes_ignore_speeds(
+        a, b, in_a, in_b, at, beam, clear_cells, instrument, settings,
+      )
+    }
   }
 }
