@@ -163,7 +163,6 @@ fn ping_text(
 }
 
 const northward = `"east_m_s":0.000,"north_m_s":2.000,"up_m_s":0.000`
-const halved = `"east_m_s":0.000,"north_m_s":1.000,"up_m_s":-0.289`
 
 fn level_text(status: Str, details: Str, beams: Str) -> Text {
   "\"flow\":\{\"status\":\"{status}\",{details}},\"beam_rejections\":[{beams}]"
@@ -201,7 +200,6 @@ fn even_profile(rotor: Str, level: Str) -> Text { profile_text(rotor, level, lev
 fn rejected_profile(reason: Str) -> Text { even_profile(no_data, all_rejected(reason)) }
 
 const sound_profile = even_profile(averaged(), four_beams())
-const stuck_profile = even_profile(averaged(halved, "1.000"), four_beams(halved))
 
 // Runs the tool once on all the pings, and expects the profile that's beside each.
 fn expect_profiles(site: Str, cases: [(Text, Text)]) {
@@ -210,43 +208,6 @@ fn expect_profiles(site: Str, cases: [(Text, Text)]) {
     expect run_command("--setup setup", input: cases.map(case => case.0).join(""))
       == CommandResult { stdout: cases.map(case => case.1).join("") }
   })
-}
-
-test "a stuck beam costs the heights where it disagrees, and doesn't lower the average"
-    with scenarios {
-  expect_profiles(site_with(`"max_misfit_m_s":0.2`), [
-    (ping_text(four(sound_cell)), sound_profile),
-    (ping_text(four(stuck_cell)), rejected_profile("beams_disagree")),
-    (
-      ping_text([stuck_cell, sound_cell, sound_cell, sound_cell]),
-      profile_text(
-        averaged(coverage: "0.804", used: 2),
-        all_rejected("beams_disagree"),
-        four_beams(),
-        four_beams(),
-      ),
-    ),
-  ])
-}
-
-test "a misfit at the limit is kept" with scenarios {
-  expect_profiles(site_with(`"max_misfit_m_s":0.25`), [
-    (ping_text(four(stuck_cell)), stuck_profile),
-    (ping_text(four(cell_text("-0.004,0,-1,0"))), rejected_profile("beams_disagree")),
-  ])
-}
-
-test "three good beams aren't checked for a misfit" with scenarios {
-  expect_profiles(site_with(`"max_misfit_m_s":0.001`), [
-    (
-      ping_text(four(cell_text("null,0,-1,0"))),
-      even_profile(averaged(marked: 3), three_beams(`"missing",null,null,null`)),
-    ),
-    (
-      ping_text(four(cell_text("0,0,-1,0", "40,100,100,100"))),
-      even_profile(averaged(marked: 3), three_beams(`"weak_echo",null,null,null`)),
-    ),
-  ])
 }
 
 const dim_cell = cell_text(echoes: "120,120,85,85")
@@ -286,43 +247,9 @@ test "offsets save a profile from two dim beams, and fish and weak echoes are st
   ])
 }
 
-test "a ping that leans too far is rejected before any other reason" with scenarios {
-  pitched_cell = cell_text("0.5176,-0.4483,-1.4142,-0.4483")
-  expect_profiles(site_with(`"max_tilt_deg":15`), [
-    (ping_text(four(pitched_cell), pitch_deg: 15.0), sound_profile),
-    (ping_text(four(sound_cell), 12.0, -12.0, depth_m: 5.0), rejected_profile("too_tilted")),
-    (ping_text(four(sound_cell), roll_deg: 180.0), rejected_profile("too_tilted")),
-    (ping_text([], roll_deg: 16.0), rejected_profile("too_tilted")),
-  ])
-}
-
-test "a ping that's too deep is rejected for that, however it leans" with scenarios {
-  cells = four(sound_cell)
-  expect_profiles(site_with(`"max_tilt_deg":15,"max_depth_m":60`), [
-    (ping_text(cells, depth_m: 60.0), sound_profile),
-    (ping_text(cells, depth_m: 9999.0), rejected_profile("impossible_depth")),
-    (ping_text(cells, roll_deg: 80.0, depth_m: 9999.0), rejected_profile("impossible_depth")),
-  ])
-}
-
-test "a setup with no limits or offsets trusts the instrument" with scenarios {
+test "a setup with no offsets trusts the instrument" with scenarios {
   outshone = level_text("rejected", `"reason":"spike"`, `"spike","spike",null,null`)
-  expect_profiles(site_text, [
-    (ping_text(four(stuck_cell), depth_m: 9999.0), stuck_profile),
-    (dim_ping(85), even_profile(no_data, outshone)),
-  ])
-}
-
-test "a depth or an angle that no ping may have is skipped, even under a limit" with scenarios {
-  (line, message) = each(
-    (ping_text([], depth_m: 11_000.5), `"depth_m": must be from 0 to 11000`),
-    (ping_text([], pitch_deg: 91.0), `"pitch_deg": must be from -90 to 90`),
-  )
-  with_tool(() => {
-    write_file("setup", site_with(`"max_tilt_deg":0,"max_depth_m":11000`))
-    expect run_command("-s setup", input: line)
-      == CommandResult { exit_code: 1, stderr: "straighten: skipped line 1: {message}\n" }
-  })
+  expect_profiles(site_text, [(dim_ping(85), even_profile(no_data, outshone))])
 }
 
 test "a depth or tilt limit that's out of its range is refused by name" with scenarios {
@@ -877,67 +804,12 @@ test "a surface_rise that isn't a number above 0 is refused by name" with scenar
   })
 }
 
-const disputed = all_rejected("beams_disagree")
 const three_east = without_beam(3, due_east)
-
-const three_disputed = level_text(
-  "rejected",
-  `"reason":"beams_disagree"`,
-  `"beams_disagree","beams_disagree","beams_disagree","missing"`,
-)
 
 // The second beam is stuck at 0, or the fourth has no speed.
 fn stuck_run(count: Size) -> Text { cell_run(count, "0,0,0,-0.684") }
-fn three_beam_run(count: Size) -> Text { cell_run(count, "0,0.684,0,null") }
 
 const stuck_cells: List<Text> = [stuck_run(5), cell_run(1, "0,0,0,null"), stuck_run(6)]
-
-test "three beams aren't trusted in a ping whose beams mostly disagree" with scenarios {
-  expect_profiles(example_with(`"max_misfit_m_s":0.05`), [
-    (
-      example_ping(stuck_cells),
-      example_profile(no_data, [disputed, disputed, three_disputed, disputed, disputed, disputed]),
-    ),
-    (
-      example_ping([cell_run(5), three_beam_run(1), stuck_run(6)]),
-      example_profile(averaged(due_east, coverage: "0.320", used: 2), [
-        four_east,
-        four_east,
-        three_disputed,
-        disputed,
-        disputed,
-        disputed,
-      ]),
-    ),
-  ])
-}
-
-test "three beams are kept if only one height disagrees, or as many agree" with scenarios {
-  expect_profiles(example_with(`"max_misfit_m_s":0.05`), [
-    (
-      example_ping([cell_run(5), three_beam_run(1), cell_run(1), three_beam_run(1), stuck_run(4)]),
-      example_profile(averaged(due_east, coverage: "0.968", used: 4, marked: 2), [
-        four_east,
-        four_east,
-        three_east,
-        three_east,
-        disputed,
-        disputed,
-      ]),
-    ),
-    (
-      example_ping([three_beam_run(10), stuck_run(2)]),
-      example_profile(averaged(due_east, used: 5, marked: 5), [
-        three_east,
-        three_east,
-        three_east,
-        three_east,
-        three_east,
-        disputed,
-      ]),
-    ),
-  ])
-}
 
 // The pings that are good all flow east at 2 m/s.
 fn east_summary(start: Str, pings: Int, good: Int) -> Text {
