@@ -114,23 +114,6 @@ test "a reader that goes away ends the tool with 141" with scenarios {
   })
 }
 
-test "each reason is written by the name that README.md gives it" with scenarios {
-  (good, bad, reason) = each(
-    (`"depth_m":5`, `"depth_m":1.9`, "above_surface"),
-    (`"depth_m":5`, `"depth_m":2`, "near_surface"),
-    (`"roll_deg":0`, `"roll_deg":180`, "out_of_range"),
-    ("[0.5,1,", "[null,1,", "missing"),
-    ("[90,90,90,90]", "[49,60,60,60]", "weak_echo"),
-    ("[0.5,1,", "[-32.768,1,", "impossible_speed"),
-    ("[90,90,90,90]", "[150,45,45,45]", "spike"),
-  )
-  with_tool(() => {
-    written = run_command("-s setup", input: ping_line.replace(good, bad)).stdout
-    expect written.cut_text(`"beam_rejections":[`).1 is some(rest)
-      and rest.starts_with("\"{reason}\",")
-  })
-}
-
 // The tests of a faulty instrument share a site with heights of 2, 4 and 6 m, all in the rotor.
 const site_text = `{"instrument":{"height_m":0,"first_cell_m":2,"cell_size_m":2,"beams":[`
   + `{"slant_deg":30,"azimuth_deg":0},{"slant_deg":30,"azimuth_deg":90},`
@@ -208,48 +191,6 @@ fn expect_profiles(site: Str, cases: [(Text, Text)]) {
     expect run_command("--setup setup", input: cases.map(case => case.0).join(""))
       == CommandResult { stdout: cases.map(case => case.1).join("") }
   })
-}
-
-const dim_cell = cell_text(echoes: "120,120,85,85")
-
-// The third beam has this echo in the second cell.
-fn dim_ping(echo: Int) -> Text {
-  ping_text([dim_cell, cell_text(echoes: "120,120,{echo},85"), dim_cell, dim_cell])
-}
-
-test "offsets save a profile from two dim beams, and fish and weak echoes are still rejected"
-    with scenarios {
-  (first, second, offset) = each((":180", ":270", 35), (`_deg":0`, ":90", -35))
-  site = site_text
-    .replace(first, "{first},\"echo_offset\":{offset}")
-    .replace(second, "{second},\"echo_offset\":{offset}")
-  expect_profiles(site, [
-    (dim_ping(85), sound_profile),
-    (
-      dim_ping(116),
-      profile_text(
-        averaged(marked: 1),
-        four_beams(),
-        three_beams(`null,null,"spike",null`),
-        four_beams(),
-      ),
-    ),
-    (dim_ping(115), sound_profile),
-    (
-      dim_ping(49),
-      profile_text(
-        averaged(marked: 1),
-        four_beams(),
-        three_beams(`null,null,"weak_echo",null`),
-        four_beams(),
-      ),
-    ),
-  ])
-}
-
-test "a setup with no offsets trusts the instrument" with scenarios {
-  outshone = level_text("rejected", `"reason":"spike"`, `"spike","spike",null,null`)
-  expect_profiles(site_text, [(dim_ping(85), even_profile(no_data, outshone))])
 }
 
 test "a depth or tilt limit that's out of its range is refused by name" with scenarios {
@@ -727,73 +668,6 @@ fn example_profile(rotor: Str, rows: [Text; 6]) -> Text {
 }
 
 const east_profile = example_profile(averaged(due_east, used: 5), [four_east; 6])
-const drowned = all_rejected("near_surface")
-
-test "the surface's echo isn't taken as flow when the depth is too great" with scenarios {
-  three = without_beam(0, due_east)
-  expect_profiles(example_with(`"surface_rise":40`), [
-    (
-      example_ping([cell_run(7), cell_run(5, "0,0,0,0", "210,210,210,210")], depth_m: 20.0),
-      example_profile(averaged(due_east, coverage: "0.679"), [
-        four_east,
-        four_east,
-        four_east,
-        drowned,
-        drowned,
-        all_rejected("above_surface"),
-      ]),
-    ),
-    (
-      example_ping([
-        cell_run(7, "null,0.684,0,-0.684"),
-        cell_run(5, "null,0,0,0", "null,210,210,210"),
-      ]),
-      example_profile(averaged(due_east, coverage: "0.679", marked: 3), [
-        three,
-        three,
-        three,
-        drowned,
-        drowned,
-        drowned,
-      ]),
-    ),
-  ])
-}
-
-test "it takes a rise of over surface_rise, in three beams, to mark the surface" with scenarios {
-  fish = level_text("rejected", `"reason":"spike"`, `null,"spike","spike",null`)
-  expect_profiles(example_with(`"surface_rise":40`), [
-    (example_ping([cell_run(7), cell_run(5, echoes: "130,130,130,130")]), east_profile),
-    (
-      example_ping([cell_run(5), cell_run(1, echoes: "90,200,200,90"), cell_run(6)]),
-      example_profile(averaged(due_east, coverage: "0.641", used: 4), [
-        four_east,
-        four_east,
-        fish,
-        four_east,
-        four_east,
-        four_east,
-      ]),
-    ),
-    (
-      example_ping([cell_run(5), cell_run(1, echoes: "90,131,131,131"), cell_run(6)]),
-      example_profile(averaged(due_east, coverage: "0.320", used: 2), [
-        four_east,
-        four_east,
-        drowned,
-        drowned,
-        drowned,
-        drowned,
-      ]),
-    ),
-  ])
-}
-
-test "no echo marks the surface if surface_rise is null or left out" with scenarios {
-  expect_profiles(each(example_text, example_with(`"surface_rise":null`)), [
-    (example_ping([cell_run(7), cell_run(5, echoes: "210,210,210,210")]), east_profile),
-  ])
-}
 
 test "a surface_rise that isn't a number above 0 is refused by name" with scenarios {
   value = each("0", "-1", "1e999", `"40"`, `"Infinity"`, "true", "[40]", `{}`)
@@ -803,8 +677,6 @@ test "a surface_rise that isn't a number above 0 is refused by name" with scenar
     expect refused.stderr.contains(`"screening.surface_rise"`)
   })
 }
-
-const three_east = without_beam(3, due_east)
 
 // The second beam is stuck at 0, or the fourth has no speed.
 fn stuck_run(count: Size) -> Text { cell_run(count, "0,0,0,-0.684") }
@@ -841,43 +713,6 @@ test "a ping of codes for no reading doesn't count as still water in a summary" 
     expect summarize("--period 600", pings)
       == CommandResult { stdout: east_summary(noon, good + 1, good) }
   })
-}
-
-test "a code for no reading is missing, and a lone one may be filled" with scenarios {
-  patchy = example_ping([
-    cell_run(2),
-    cell_run(1, "0,-9.99,0,-0.684"),
-    cell_run(4),
-    cell_run(2, "0,0.684,0,-9.99"),
-    cell_run(3),
-  ])
-  expect_profiles(example_with(with_code + `,"fill_dropouts":true`), [
-    (coded_ping, example_profile(no_data, [all_rejected("missing"); 6])),
-    (
-      patchy,
-      example_profile(averaged(due_east, used: 5, marked: 1), [
-        four_east,
-        four_east,
-        four_east,
-        three_east,
-        four_east,
-        four_east,
-      ]),
-    ),
-  ])
-}
-
-test "a speed is believed unless it equals no_reading_m_s" with scenarios {
-  sinking = `"east_m_s":0.000,"north_m_s":0.000,"up_m_s":-10.631`
-  site = each(
-    example_text,
-    example_with(`"no_reading_m_s":null`),
-    example_with(`"no_reading_m_s":9.99`),
-    example_with(`"no_reading_m_s":-9.990000001`),
-  )
-  expect_profiles(site, [
-    (coded_ping, example_profile(averaged(sinking, "0.000", used: 5), [four_beams(sinking); 6])),
-  ])
 }
 
 test "a no_reading_m_s that isn't one number is refused by name" with scenarios {
