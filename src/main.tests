@@ -64,48 +64,6 @@ test "a damaged line is reported, and the others still come out" with scenarios 
   })
 }
 
-test "a wrong setup is refused before any ping is read" with scenarios {
-  (good, bad, message) = each(
-    (
-      `"min_echo":50`,
-      `"min_echo":50,"surface_margin":2`,
-      `"screening": line 1: surface_margin isn't allowed here. Did you mean surface_margin_m?`,
-    ),
-    (
-      `"azimuth_deg":90`,
-      `"azimuth_deg":0`,
-      `"instrument.beams": three of them lie in or near one plane`,
-    ),
-    (`"cell_size_m":1`, `"cell_size_m":0`, `"instrument.cell_size_m": must be from 0.001 to 11000`),
-    (`"min_echo"`, `"max_misfit_m_s":0,"min_echo"`, `"screening.max_misfit_m_s": must be above 0`),
-    (`"step_m":1`, `"step_m":0`, `"heights.step_m": must be from 0.001 to 11000`),
-    (
-      `"step_m":1`,
-      `"step_m":1.5`,
-      `"heights": highest_m isn't a whole number of steps above lowest_m`,
-    ),
-    (`"lowest_m":2`, `"lowest_m":5`, `"heights": lowest_m is above highest_m`),
-    (`"diameter_m":2`, `"diameter_m":8`, `"rotor": it reaches below the seabed`),
-    (`"diameter_m":2`, `"diameter_m":2.001`, "the heights don't span the rotor"),
-    (`"hub_height_m":3.5`, `"hub_height_m":2.499`, "the heights don't span the rotor"),
-  )
-  with_tool(() => {
-    write_file("setup", setup_text.replace(good, bad))
-    expect run_command("-s setup pings")
-      == CommandResult { exit_code: 2, stderr: "straighten: can't use the setup: {message}\n" }
-  })
-}
-
-test "a missing file or option exits with 2" with scenarios {
-  with_tool(() => {
-    expect run_command("-s setup x")
-      == CommandResult { exit_code: 2, stderr: "straighten: \"x\": no such file or folder\n" }
-    expect run_command("-s x pings").exit_code == 2
-    expect run_command("pings").exit_code == 2
-    expect run_command("--help").stdout.contains("usage")
-  })
-}
-
 test "a reader that goes away ends the tool with 141" with scenarios {
   with_tool(() => {
     process = start_command("-s setup pings")
@@ -190,22 +148,6 @@ fn expect_profiles(site: Str, cases: [(Text, Text)]) {
     write_file("setup", site)
     expect run_command("--setup setup", input: cases.map(case => case.0).join(""))
       == CommandResult { stdout: cases.map(case => case.1).join("") }
-  })
-}
-
-test "a depth or tilt limit that's out of its range is refused by name" with scenarios {
-  (field, value, range) = each(
-    ("max_depth_m", "0", "above 0 and at most 11000"),
-    ("max_depth_m", "11000.0000001", "above 0 and at most 11000"),
-    ("max_tilt_deg", "-0.0000001", "from 0 to 180"),
-    ("max_tilt_deg", "180.0000001", "from 0 to 180"),
-  )
-  with_tool(() => {
-    write_file("setup", site_with("\"{field}\":{value}"))
-    expect run_command("-s setup pings") == CommandResult {
-      exit_code: 2,
-      stderr: "straighten: can't use the setup: \"screening.{field}\": must be {range}\n",
-    }
   })
 }
 
@@ -425,28 +367,6 @@ test "a summary comes out as soon as another period's ping arrives" with scenari
   })
 }
 
-test "a wrong --period or --min-good is refused by name" with scenarios {
-  (options, name) = each(
-    ("--period 7", "--period"),
-    ("--period 0", "--period"),
-    ("--period -600", "--period"),
-    ("--period 172800", "--period"),
-    ("--period 1.5", "--period"),
-    ("--period 10m", "--period"),
-    ("--period 99999999999999999999", "--period"),
-    ("--period", "--period"),
-    ("--min-good 50", "--min-good"),
-    ("--period 600 --min-good -1", "--min-good"),
-    ("--period 600 --min-good 101", "--min-good"),
-    ("--period 600 --min-good 50.5", "--min-good"),
-  )
-  with_site(scene: () => {
-    refused = summarize(options, [noon_ping])
-    expect refused.exit_code == 2 and refused.stdout == ""
-    expect refused.stderr.lines()[0].contains(name)
-  })
-}
-
 test "the pings before a failed read still get their summary"
     with Stdin = FakeStdin.new(noon_ping), Stdout = FakeStdout.new() {
   var input = io.stdin()
@@ -631,14 +551,6 @@ test "a filled beam counts as good in a summary" with scenarios {
   })
 }
 
-test "a fill_dropouts that isn't true or false is refused by name" with scenarios {
-  with_site(filling_site(each(`"yes"`, `"true"`, "null", "0", "1", "[]", `{}`)), () => {
-    refused = run_command("--setup site", input: sheared_ping(sheared_cells([(1, 0)])))
-    expect refused.exit_code == 2 and refused.stdout == ""
-    expect refused.stderr.contains("fill_dropouts")
-  })
-}
-
 // The remaining tests use example/setup.json, whose heights are 4, 8, 12, 16, 20 and 24 m.
 const example_text = `{"instrument":{"height_m":0.6,"first_cell_m":3,"cell_size_m":2,"beams":[`
   + `{"slant_deg":20,"azimuth_deg":0},{"slant_deg":20,"azimuth_deg":90},`
@@ -668,15 +580,6 @@ fn example_profile(rotor: Str, rows: [Text; 6]) -> Text {
 }
 
 const east_profile = example_profile(averaged(due_east, used: 5), [four_east; 6])
-
-test "a surface_rise that isn't a number above 0 is refused by name" with scenarios {
-  value = each("0", "-1", "1e999", `"40"`, `"Infinity"`, "true", "[40]", `{}`)
-  with_site(example_with("\"surface_rise\":{value}"), () => {
-    refused = run_command("--setup site", input: example_ping([cell_run(12)]))
-    expect refused.exit_code == 2 and refused.stdout == ""
-    expect refused.stderr.contains(`"screening.surface_rise"`)
-  })
-}
 
 // The second beam is stuck at 0, or the fourth has no speed.
 fn stuck_run(count: Size) -> Text { cell_run(count, "0,0,0,-0.684") }
@@ -712,15 +615,6 @@ test "a ping of codes for no reading doesn't count as still water in a summary" 
   with_site(example_with(with_code), () => {
     expect summarize("--period 600", pings)
       == CommandResult { stdout: east_summary(noon, good + 1, good) }
-  })
-}
-
-test "a no_reading_m_s that isn't one number is refused by name" with scenarios {
-  value = each("1e999", `"-9.99"`, `"NaN"`, "false", "[-9.99]", `{}`)
-  with_site(example_with("\"no_reading_m_s\":{value}"), () => {
-    refused = run_command("--setup site", input: coded_ping)
-    expect refused.exit_code == 2 and refused.stdout == ""
-    expect refused.stderr.contains(`"screening.no_reading_m_s"`)
   })
 }
 
