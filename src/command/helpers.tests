@@ -5,12 +5,15 @@ import ../main
 
 // Sites
 
-// A setup file. Its heights start a step above the seabed, and a ping with a heading of north_deg
-// faces true north.
-pub data Site { setup: Text, step_m: Int, north_deg: Int }
+pub data Site {
+  setup: Text,
+  step_m: Int,  // between its heights, which start a step above the seabed
+  heights: Size,
+  heights_in_rotor: Int,
+  north_deg: Int,  // the heading at which the instrument faces true north
+}
 
-// Its numbers are round, so that answers can be worked by hand. It reports 2, 4 and 6 m, which are
-// all in the rotor, and four cells reach them.
+// Its numbers are round, so that answers can be worked by hand. Four cells reach its heights.
 pub const small = Site {
   setup: `{"instrument":{"height_m":0,"first_cell_m":2,"cell_size_m":2,"beams":[`
     + `{"slant_deg":30,"azimuth_deg":0},{"slant_deg":30,"azimuth_deg":90},`
@@ -19,14 +22,21 @@ pub const small = Site {
     + `"heights":{"lowest_m":2,"highest_m":6,"step_m":2},`
     + `"rotor":{"hub_height_m":4,"diameter_m":4}}`,
   step_m: 2,
+  heights: 3,
+  heights_in_rotor: 3,
   north_deg: 0,
 }
 
 const example_file: [u8] = embed "../../example/setup.json"
 
-// README.md's setup. It reports every 4 m up to 24 m, and twelve cells reach that. The rotor is in
-// all but the highest.
-pub const example = Site { setup: example_file.utf8_lossy(), step_m: 4, north_deg: 17 }
+// README.md's setup. Twelve cells reach its heights.
+pub const example = Site {
+  setup: example_file.utf8_lossy(),
+  step_m: 4,
+  heights: 6,
+  heights_in_rotor: 5,
+  north_deg: 17,
+}
 
 pub fn Site.replace(self, before: Str, after: Str) -> Site {
   require @setup.contains(before)
@@ -109,15 +119,64 @@ pub fn rotor(
   "\"status\":\"averaged\",{flow},\"speed_m_s\":{speed},{extent(used, coverage, marked)}"
 }
 
-fn Site.line(self, first_fields: Str, disc: Str, heights: [Text]) -> Text {
-  listed =
-    List.filled_by(heights.size, at => { "\{\"height_m\":{@step_m * (at + 1)}.000,{heights[at]}}" })
+fn Site.line(self, first_fields: Str, disc: Str, rows: [Text]) -> Text {
+  require rows.size == @heights
+
+  listed = List.filled_by(@heights, at => { "\{\"height_m\":{@step_m * (at + 1)}.000,{rows[at]}}" })
 
   "\{{first_fields},\"rotor\":\{{disc}},\"heights\":[{listed.join(",")}]}\n"
 }
 
 pub fn Site.profile(self, disc: Str, levels: [Text], time: Str = noon) -> Text {
   @line("\"time\":\"{time}\"", disc, levels)
+}
+
+// Summaries
+
+// The fields that a summary's heights and its rotor share. A direction or a turbulence is given as
+// it's written, since it may be null.
+pub fn mean(flow: Str, speed: Thousandths, toward: Str) -> Text {
+  "\"status\":\"averaged\",{flow},\"speed_m_s\":{speed},\"toward_deg\":{toward}"
+}
+
+pub fn mean_rotor(
+  average: Str,
+  power_speed: Thousandths,
+  used: Int,
+  coverage: Thousandths = 1,
+  marked: Int = 0,
+) -> Text {
+  "{average},\"power_speed_m_s\":{power_speed},{extent(used, coverage, marked)}"
+}
+
+fn row(flow: Str, good: Int, marked: Int) -> Text {
+  "\"flow\":\{{flow}},\"good_pings\":{good},\"three_beam_pings\":{marked}"
+}
+
+pub fn mean_row(average: Str, turbulence: Str, good: Int, marked: Int = 0) -> Text {
+  row("{average},\"turbulence\":{turbulence}", good, marked)
+}
+
+pub fn rejected_row(reason: Str, good: Int = 0, marked: Int = 0) -> Text {
+  row("\"status\":\"rejected\",\"reason\":\"{reason}\"", good, marked)
+}
+
+pub fn Site.summary(self, start: Str, pings: Int, disc: Str, rows: [Text]) -> Text {
+  @line("\"start\":\"{start}\",\"pings\":{pings}", disc, rows)
+}
+
+// A summary whose heights are all alike, and have four beams in every ping that wasn't lost.
+pub fn Site.even_summary(
+  self,
+  start: Str,
+  pings: Int,
+  average: Str,
+  power_speed: Thousandths,
+  turbulence: Str = "null",
+  lost: Int = 0,
+) -> Text {
+  rows = List.filled(@heights, mean_row(average, turbulence, pings - lost))
+  @summary(start, pings, mean_rotor(average, power_speed, @heights_in_rotor), rows)
 }
 
 // Runs
