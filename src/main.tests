@@ -1,7 +1,10 @@
 // How the command reads its input and ends. The tests of each other subject are in command/.
 import system { FakeStdin, FakeStdout }
 import server/scenarios { CommandResult, run_command, start_command, write_file }
-import ./command/helpers { cells, due_north, mean, noon, small, small_north }
+import ./command/helpers {
+  cells, due_east, due_north, example, example_east, four_beams, mean, no_data, noon, rejected,
+  rotor, small, small_north,
+}
 
 // This ping and its profile are written out in full, so that they don't rest on the helpers. The
 // small site is made finer, to report 2, 3 and 4 m from cells that are a metre long.
@@ -47,6 +50,27 @@ test "a damaged line is reported, and the others still come out" with scenarios 
     stdout: profile_line.repeat(2),
     stderr: "straighten: skipped line 3: \"pitch_deg\": must be from -90 to 90\n",
   }
+}
+
+test "only a cut line is skipped, among odd but whole ones in a file" with scenarios {
+  level = cells(12, example_east)
+  lines = [
+    example.ping(level).replace("}\n", `,"battery_v":14}`) + "\n",
+    "\n",
+    example.ping(level).first_bytes(90) + "\n",
+    example.ping([], "no cells"),
+    example.ping(level, "dry", depth_m: 0.0),
+  ]
+  example.play(() => {
+    write_file("pings", lines.join(""))
+    finished = run_command("--setup setup pings")
+    expect finished.stdout
+      == example.profile(rotor(due_east, 2, used: 5), [four_beams(due_east); 6])
+        + example.profile(no_data, [rejected("out_of_range"); 6], "no cells")
+        + example.profile(no_data, [rejected("above_surface"); 6], "dry")
+    expect finished.exit_code == 1 and finished.stderr.lines().size == 1
+    expect finished.stderr.starts_with("straighten: skipped line 3: ")
+  })
 }
 
 test "a reader that goes away ends the tool with 141" with scenarios {

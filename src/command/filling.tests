@@ -1,8 +1,8 @@
 // Filling lone dropouts.
 import server/scenarios { CommandResult }
 import ./helpers {
-  Site, cells, due_north, four_beams, mean, mean_rotor, mean_row, no_data, noon, rejected, rotor,
-  small, small_north, three_beams, velocity,
+  Site, cells, due_east, due_north, example, example_east, four_beams, mean, mean_rotor, mean_row,
+  no_data, noon, rejected, rotor, small, small_north, three_beams, velocity,
 }
 
 // The small site, with a rotor that reaches a fourth height.
@@ -132,6 +132,23 @@ test "two dropouts in a row stay missing, as does one in the first or last cell"
         three_beams(velocity(0.4, 1.493), 1),
         whole_8_m,
       ]),
+    ),
+  ])
+}
+
+test "a dropout beside a weak echo or a spike stays missing" with scenarios {
+  gap = cells(1, "0,null,0,-0.684")
+  weak = cells(1, "0,0,0,-0.684", "90,49,90,90")
+  fish = cells(1, "0,1.2,0,-0.684", "90,150,90,90")
+  four = four_beams(due_east)
+  levels = [four, four, three_beams(due_east, 1), four, four, four]
+  marked = example.profile(rotor(due_east, 2, used: 5, marked: 1), levels)
+  example.screened_by(`"fill_dropouts":true`).expect_profiles([
+    (example.ping(cells(4, example_east) + weak + gap + cells(6, example_east)), marked),
+    (example.ping(cells(5, example_east) + gap + fish + cells(5, example_east)), marked),
+    (
+      example.ping(cells(5, example_east) + gap + cells(6, example_east)),
+      example.profile(rotor(due_east, 2, used: 5), [four; 6]),
     ),
   ])
 }

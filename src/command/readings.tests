@@ -20,6 +20,43 @@ test "each reason is written by the name that README.md gives it" with scenarios
     and rest.starts_with("\"{reason}\",")
 }
 
+const four = four_beams(due_east)
+
+test "a speed is a spike from just over spike_speed_m_s" with scenarios {
+  (below, above) = (cells(5, example_east), cells(6, example_east))
+  (lost, kept) = (three_beams(due_east, 1, "spike"), four_beams(velocity(2.662, 0, 0.12)))
+  example.expect_profiles([
+    (
+      example.ping(below + cells(1, "0,1.485,0,-0.684") + above),
+      example.profile(rotor(due_east, 2, used: 5, marked: 1), [four, four, lost, four, four, four]),
+    ),
+    (
+      example.ping(below + cells(1, "0,1.484,0,-0.684") + above),
+      example.profile(rotor(velocity(2.238, 0, 0.043), 2.238, used: 5), [
+        four,
+        four,
+        kept,
+        four,
+        four,
+        four,
+      ]),
+    ),
+  ])
+}
+
+test "two impossible speeds or two weak echoes cost a height" with scenarios {
+  spoiled = cells(2, example_east)
+    + cells(1, "-32.768,0.684,20.001,-0.684")
+    + cells(4, example_east)
+    + cells(1, example_east, "50,49,50,49")
+    + cells(4, example_east)
+  (fast, weak) = (rejected("impossible_speed", [0, 2]), rejected("weak_echo", [1, 3]))
+  disc = rotor(due_east, 2, used: 3, coverage: 0.422)
+  example.expect_profiles([
+    (example.ping(spoiled), example.profile(disc, [four, fast, four, weak, four, four])),
+  ])
+}
+
 // The last two beams are dim, and the third has this echo in the second cell.
 fn dim_ping(echo: Int) -> Text {
   dim = "120,120,85,85"
@@ -51,7 +88,6 @@ test "offsets save a profile from two dim beams, and fish and weak echoes are st
   ])
 }
 
-const four = four_beams(due_east)
 const coded_ping = example.ping(cells(12, "-9.99,-9.99,-9.99,-9.99"))
 
 test "a code for no reading is missing, and a lone one may be filled" with scenarios {

@@ -1,6 +1,6 @@
 // Wrong setups, options and files, which are refused before any ping is read.
 import server/scenarios { run_command, write_file }
-import ./helpers { Site, cells, small, small_north }
+import ./helpers { Site, cells, example, small, small_north }
 
 // Expects a run to exit with 2 and write no output, and returns its message.
 fn refusal(site: Site, options: Str = "") -> Text {
@@ -36,6 +36,11 @@ test "a wrong setup is refused, with what's wrong" with scenarios {
     (`"hub_height_m":4`, `"hub_height_m":2.999`, "the heights don't span the rotor"),
   )
   expect refusal(small.replace(good, bad)) == "{wrong_setup} {message}\n"
+}
+
+test "heights that stop below the rotor's top are refused" with scenarios {
+  expect refusal(example.replace(`"highest_m": 24`, `"highest_m": 16`))
+    == "{wrong_setup} the heights don't span the rotor\n"
 }
 
 test "a limit that's out of its range is refused, with that range" with scenarios {

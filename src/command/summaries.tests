@@ -117,6 +117,25 @@ test "a ping of codes for no reading doesn't count as still water in a summary" 
     == CommandResult { stdout: site.even_summary(noon, good + 1, eastward, 2, "0.000", lost: 1) }
 }
 
+test "every kind of screening at once leaves only good pings in a summary" with scenarios {
+  site = example
+    .screened_by(`"fill_dropouts":true,"no_reading_m_s":-9.99,"surface_rise":40`)
+    .screened_by(`"max_misfit_m_s":0.05,"max_tilt_deg":15,"max_depth_m":60`)
+  coded = cells(5, "0,0.342,0,-0.342") + cells(1, "0,-9.99,0,-0.342") + cells(6, "0,0.342,0,-0.342")
+  shallow = cells(7, "0,1.026,0,-1.026") + cells(5, "0,0,0,0", "210,210,210,210")
+  stuck = cells(5, "0,0,0,-0.684") + cells(2, "0,0,0,null") + cells(5, "0,0,0,-0.684")
+  pings = [
+    site.ping(coded),
+    site.ping(shallow, "2027-01-08T12:01:00Z"),
+    site.ping(stuck, "2027-01-08T12:02:00Z"),
+    site.ping(east_cells, "2027-01-08T12:03:00Z", roll_deg: 20.0),
+  ]
+  disc = mean_rotor(eastward, 2.41, used: 3, coverage: 0.679)
+  (low, high) = (mean_row(eastward, "0.500", good: 2), rejected_row("too_few_pings", good: 1))
+  expect site.run(pings, "--period 600")
+    == CommandResult { stdout: site.summary(noon, 4, disc, [low, low, low, high, high, high]) }
+}
+
 fn skipped_for_time(line: Int) -> Text {
   "straighten: skipped line {line}: \"time\": must be a real date and time like {noon}\n"
 }

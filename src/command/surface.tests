@@ -68,6 +68,14 @@ test "it takes a rise of over surface_rise, in three beams, to mark the surface"
   ])
 }
 
+test "beams that recover from a weak cell are taken for the surface" with scenarios {
+  faded = cells(2, example_east) + cells(1, example_east, "40,40,40,40") + cells(9, example_east)
+  levels = [four, rejected("weak_echo"), drowned, drowned, drowned, drowned]
+  site.expect_profiles([
+    (site.ping(faded), site.profile(rotor(due_east, 2, used: 1, coverage: 0.031), levels)),
+  ])
+}
+
 test "no echo marks the surface if surface_rise is null or left out" with scenarios {
   each(example, example.screened_by(`"surface_rise":null`)).expect_profiles([
     (example.ping(cells(7, example_east) + cells(5, example_east, loud)), whole_profile),
