@@ -109,30 +109,19 @@ spec fn has_misfit(speeds: [BeamSpeed], max_misfit_m_s: Positive?) -> Bool {
   }
 }
 
-// Of the heights where four beams were compared, most disagree, and at least two.
-pub spec fn mostly_disagree(profile: [Level]) -> Bool {
-  disputed = profile.count(level => level.beam_rejections == [some(Reason.beams_disagree); 4])
-  disputed >= 2 and disputed > profile.count(level => level.flow is :four_beams(_))
-}
-
-// Four good readings that disagree are all rejected, and so are three if a velocity needs four.
-// Otherwise a level gives these readings' reasons, and any velocity is the fit to the good ones.
+// Four good readings that disagree are all rejected. Otherwise a level gives these readings'
+// reasons, and any velocity is the fit to the good ones.
 spec fn Level.is_made_from(
   self,
   readings: [Reading; 4],
   directions: [Vector; 4],
   max_misfit_m_s: Positive?,
-  needs_four: Bool,
 ) -> Bool {
   speeds = good_speeds(readings, directions)
   if has_misfit(speeds, max_misfit_m_s) { return @is_all_rejected(:beams_disagree) }
 
-  is_unchecked = needs_four and speeds.size == 3
-  if is_unchecked and @flow != :rejected(Rejection { reason: :beams_disagree }) { return false }
-
   (every beam in 0..4 {
     match readings[beam] {
-      :good(_) if is_unchecked => @beam_rejections[beam] == :beams_disagree
       :good(_) => @beam_rejections[beam] is none
       :rejected(reason) => @beam_rejections[beam] == reason
     }
@@ -158,7 +147,6 @@ spec fn Level.follows_screening(
   instrument: Instrument,
   directions: [Vector; 4],
   max_misfit_m_s: Positive?,
-  needs_four: Bool,
 ) -> Bool {
   due = by_beam(beam => {
     match instrument.crossing(directions[beam], F64(@height_m)) {
@@ -168,7 +156,7 @@ spec fn Level.follows_screening(
     }
   })
 
-  @is_made_from(due, directions, max_misfit_m_s, needs_four)
+  @is_made_from(due, directions, max_misfit_m_s)
 }
 
 // Too great a depth comes before all other reasons, and then too great a tilt.
@@ -177,7 +165,6 @@ pub spec fn Level.follows_ping(
   ping: Ping,
   instrument: Instrument,
   settings: Settings,
-  needs_four: Bool,
 ) -> Bool {
   if ping_limits.is_too_deep(ping, settings) { return @is_all_rejected(:impossible_depth) }
   if ping_limits.is_too_tilted(ping, settings) { return @is_all_rejected(:too_tilted) }
@@ -187,7 +174,6 @@ pub spec fn Level.follows_ping(
     instrument,
     aim(ping, instrument),
     settings.max_misfit_m_s,
-    needs_four,
   )
 }
 
@@ -238,7 +224,7 @@ fn combine(
   max_misfit_m_s: Positive?,
 ) -> Level {
   claim result.height_m == height_m and result.agrees_with_beams()
-  claim result.is_made_from(readings, directions, max_misfit_m_s, needs_four: false)
+  claim result.is_made_from(readings, directions, max_misfit_m_s)
 
   var good = List<BeamSpeed>(), beam_rejections: [Reason?; 4] = [none; 4]
   for beam, reading in readings {
@@ -285,14 +271,7 @@ fn measure_level(
   max_misfit_m_s: Positive?,
 ) -> Level {
   claim result.height_m == height_m and result.agrees_with_beams()
-  claim result.follows_screening(
-    cells,
-    depth_m,
-    instrument,
-    directions,
-    max_misfit_m_s,
-    needs_four: false,
-  )
+  claim result.follows_screening(cells, depth_m, instrument, directions, max_misfit_m_s)
 
   readings = by_beam(beam => {
     if F64(height_m) > depth_m { return :rejected(:above_surface) }
@@ -304,30 +283,7 @@ fn measure_level(
   combine(height_m, readings, directions, max_misfit_m_s)
 }
 
-// The beam that was already rejected keeps its reason.
-fn reject_three_beams(level: Level) -> Level {
-  if level.flow is not :three_beams(_) { return level }
-  Level {
-    height_m: level.height_m,
-    flow: :rejected(Rejection { reason: :beams_disagree }),
-    beam_rejections: by_beam(beam => some(level.beam_rejections[beam] else :beams_disagree)),
-  }
-}
-
-// Three beams always fit, so only the heights that have four can show that one is stuck.
-fn cross_check(take measured: List<Level>) -> List<Level> {
-  claim result.size == measured.size and mostly_disagree(result) == mostly_disagree(measured)
-  claim every at, level in measured {
-    result[at] == if mostly_disagree(measured) { reject_three_beams(level) } else { level }
-  }
-
-  agreeing = measured.count(level => level.flow is :four_beams(_))
-  disagreeing = measured.count(level => level.beam_rejections == [some(Reason.beams_disagree); 4])
-  if disagreeing < 2 or disagreeing <= agreeing { return measured }
-  measured.map(reject_three_beams)
-}
-
-// Returns a level for each of the heights.
+// Returns a level for each of the heights, judged by its own four beams alone.
 pub fn measure(
   ping: Ping,
   heights: [Height],
@@ -336,9 +292,7 @@ pub fn measure(
 ) -> List<Level> {
   claim result.size == heights.size
   claim every at, level in result { level.height_m == heights[at] and level.agrees_with_beams() }
-  claim every level in result {
-    level.follows_ping(ping, instrument, settings, needs_four: mostly_disagree(result))
-  }
+  claim every level in result { level.follows_ping(ping, instrument, settings) }
 
   if ping_limits.ping_fault(ping, settings) is some(reason) {
     return heights.map(height_m => reject_all_beams(height_m, reason))
@@ -346,29 +300,7 @@ pub fn measure(
 
   cells = dropouts.screen_and_fill(ping, instrument, settings)
   directions = aim(ping, instrument)
-  measured = heights.map(height_m => {
+  heights.map(height_m => {
     measure_level(height_m, cells, ping.depth_m, instrument, directions, settings.max_misfit_m_s)
   })
-
-  spec unchecked = measured
-  checked = cross_check(measured)
-  prove every at, level in checked {
-    level.follows_ping(ping, instrument, settings, needs_four: mostly_disagree(checked))
-  } by {
-    rejecting_three_follows_ping(unchecked[at], ping, instrument, settings)
-  }
-
-  checked
-}
-
-proof fn rejecting_three_follows_ping(
-  level: Level,
-  ping: Ping,
-  instrument: Instrument,
-  settings: Settings,
-) {
-  require level.agrees_with_beams(),
-    level.follows_ping(ping, instrument, settings, needs_four: false)
-
-  claim reject_three_beams(level).follows_ping(ping, instrument, settings, needs_four: true)
 }

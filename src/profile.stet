@@ -6,6 +6,7 @@ import ./rotor { Average }
 import ./screening
 import ./screening/ping_limits
 import ./setup { Setup }
+import ./stuck_beam
 
 pub data Profile { time: Text, rotor: Average, heights: List<Level> }
 pub Profile is Json
@@ -21,18 +22,21 @@ pub fn straighten(ping: Ping, setup: Setup) -> Profile {
   claim every level in result.heights { level.agrees_with_beams() }
 
   // Each height's reasons and speeds are those that screening and filling left where the beams
-  // cross it, unless a misfit, the depth or the tilt is over its limit.
-  claim every level in result.heights {
-    level.follows_ping(
-      ping,
-      setup.instrument,
-      setup.screening,
-      needs_four: levels.mostly_disagree(result.heights),
-    )
+  // cross it, unless a misfit, the depth or the tilt is over its limit. Only the rule for a stuck
+  // beam changes them after that.
+  claim if levels.measure(
+    ping,
+    setup.heights.list(),
+    setup.instrument,
+    setup.screening,
+  ) returns measured {
+    (every level in measured {
+      level.agrees_with_beams() and level.follows_ping(ping, setup.instrument, setup.screening)
+    }) and stuck_beam.follows_rule(result.heights, measured)
   }
 
   // Once the beams are seen to be wrong, no velocity is given that they couldn't be checked for.
-  claim if levels.mostly_disagree(result.heights) {
+  claim if stuck_beam.mostly_disagree(result.heights) {
     every level in result.heights { level.flow is not :three_beams(_) }
   }
 
@@ -50,12 +54,10 @@ pub fn straighten(ping: Ping, setup: Setup) -> Profile {
         == setup.rotor.count_three_beams(result.heights, setup.heights.step_m)
   }
 
-  measured = levels.measure(ping, setup.heights.list(), setup.instrument, setup.screening)
-  Profile {
-    time: ping.time,
-    rotor: setup.rotor.average(measured, setup.heights.step_m),
-    heights: measured,
-  }
+  heights = stuck_beam.reject_doubtful_three_beams(
+    levels.measure(ping, setup.heights.list(), setup.instrument, setup.screening)
+  )
+  Profile { time: ping.time, rotor: setup.rotor.average(heights, setup.heights.step_m), heights }
 }
 
 // The speed of a weak echo, of a lone, loud fish or of a cell near the surface makes no difference
