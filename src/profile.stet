@@ -48,9 +48,13 @@ pub fn straighten(ping: Ping, setup: Setup) -> Profile {
 
   claim setup.rotor.is_fair_average(result.rotor, result.heights, setup.heights.step_m)
   claim if result.rotor is :averaged(mean) {
-    setup.rotor.has_weighted_means(mean, result.heights, setup.heights.step_m)
-      and setup.rotor.has_true_coverage(mean, result.heights, setup.heights.step_m)
-      and mean.three_beam_heights
+    setup.rotor.has_weighted_means(
+      mean.velocity.value, mean.speed_m_s, result.heights, setup.heights.step_m,
+    )
+      and setup.rotor.has_true_coverage(
+        mean.extent.value.coverage, result.heights, setup.heights.step_m,
+      )
+      and mean.extent.value.three_beam_heights
         == setup.rotor.count_three_beams(result.heights, setup.heights.step_m)
   }
 

@@ -53,6 +53,8 @@ fn sheared(height_m: F64) -> Vector {
 
 fn uniform(_height_m: F64) -> Vector { vec3(-3.0, 4.0, 0.1) }
 
+const uniform_velocity = Velocity { east_m_s: -3, north_m_s: 4, up_m_s: 0.1 }
+
 fn listen(
   pose: Pose,
   depth: Depth,
@@ -111,7 +113,8 @@ test "a sheared current comes back at the right heights, however the instrument 
 
   // Over a disc, an even shear averages to the flow at the hub.
   :averaged(mean) = profile.rotor else panic("there's no average")
-  expect (mean.east_m_s, mean.north_m_s, mean.up_m_s, mean.coverage) == (1.96, 0.02, 0.048, 1)
+  expect mean.velocity.value == Velocity { east_m_s: 1.96, north_m_s: 0.02, up_m_s: 0.048 }
+  expect mean.extent.value.coverage == 1
 }
 
 test "faults cost heights, but leave every value and the average right" (
@@ -122,7 +125,7 @@ test "faults cost heights, but leave every value and the average right" (
   profile = straighten(spoil(listen(pose, depth, uniform), faults, 0.0), site)
   expect profile.heights.map(level => level.height_m.units) == List.filled_by(61, at => at * 500)
   for found in profile.heights.filter_map(level => level.velocity()) {
-    expect found == Velocity { east_m_s: -3, north_m_s: 4, up_m_s: 0.1 }
+    expect found == uniform_velocity
   }
 
   in_rotor =
@@ -130,9 +133,9 @@ test "faults cost heights, but leave every value and the average right" (
   match profile.rotor {
     :no_data => expect in_rotor == 0
     :averaged(mean) => {
-      expect (mean.east_m_s, mean.north_m_s, mean.up_m_s, mean.speed_m_s) == (-3, 4, 0.1, 5)
-      expect mean.heights_used == in_rotor
-      expect (mean.coverage == 1) == (in_rotor == 33)
+      expect (mean.velocity.value, mean.speed_m_s) == (uniform_velocity, 5)
+      expect mean.extent.value.heights_used == in_rotor
+      expect (mean.extent.value.coverage == 1) == (in_rotor == 33)
     }
   }
 }
@@ -261,7 +264,7 @@ test "a fish changes no value, wherever the echoes fade" (
     fade(edit ping, fades_from)
     add_slow_fish(edit ping, at, beam)
     for found in straighten(ping, site).heights.filter_map(level => level.velocity()) {
-      expect found == Velocity { east_m_s: -3, north_m_s: 4, up_m_s: 0.1 }
+      expect found == uniform_velocity
     }
   }
 }
@@ -271,7 +274,7 @@ test "a fast fish just under the surface stays out of the rotor's average" {
   var ping = listen(Pose { heading: 0, pitch: 0, roll: 0 }, 20, uniform)
   for at in 16..=17 { ping.cells[at].speed_m_s[1] = 3.0 }
   :averaged(mean) = straighten(ping, site).rotor else panic("there's no average")
-  expect (mean.east_m_s, mean.north_m_s, mean.up_m_s) == (-3, 4, 0.1)
+  expect mean.velocity.value == uniform_velocity
 }
 
 // Finds the largest misfit without a fit. These weights make the four directions cancel, so any

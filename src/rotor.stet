@@ -1,11 +1,12 @@
 // Averages the flow over the disc that the rotor sweeps. Each height stands for a band of water
 // that reaches half a step above and below it.
+import format { Flat }
 import json { Json }
 import math { pi }
 import ./heights { Height, Heights, Length }
 import ./layer { Current, Layer }
 import ./power { Cube }
-import ./velocity { MetresPerSecond, Speed }
+import ./velocity { MetresPerSecond, Speed, Velocity }
 
 pub data Rotor { hub_height_m: Height, diameter_m: Length }
   where diameter_m <= hub_height_m * 2, "it reaches below the seabed"
@@ -14,14 +15,19 @@ pub Rotor is Json
 
 pub type Share = Decimal(3)
 
-pub data Mean {
-  east_m_s: Speed,
-  north_m_s: Speed,
-  up_m_s: Speed,
-  speed_m_s: Speed,  // of the horizontal speeds, which don't cancel where the flow veers
-  coverage: Share,   // of the disc, rounded down so that 1 means all of it
+// How much of the disc a mean was made from.
+pub data Extent {
+  coverage: Share,  // rounded down, so that 1 means all of it
   heights_used: Int,
   three_beam_heights: Int,
+}
+
+pub Extent is Json
+
+pub data Mean {
+  velocity: Flat<Velocity>,
+  speed_m_s: Speed,  // of the horizontal speeds, which don't cancel where the flow veers
+  extent: Flat<Extent>,
 }
 
 pub type Average = averaged(Mean) | no_data
@@ -134,12 +140,21 @@ pub spec fn Rotor.is_fair_average(
   layers: [any Layer],
   step_m: Length,
 ) -> Bool {
-  measured = layers.count(layer => @is_measured_by(layer, step_m))
-  :averaged(mean) = average else return measured == 0
-  mean.heights_used == measured
-    and @brackets(layers, step_m, mean.east_m_s, flow => flow.velocity.east_m_s)
-    and @brackets(layers, step_m, mean.north_m_s, flow => flow.velocity.north_m_s)
-    and @brackets(layers, step_m, mean.up_m_s, flow => flow.velocity.up_m_s)
+  :averaged(mean) = average else return layers.count(layer => @is_measured_by(layer, step_m)) == 0
+  @is_fair_mean(mean.velocity.value, mean.extent.value, layers, step_m)
+}
+
+pub spec fn Rotor.is_fair_mean(
+  self,
+  velocity: Velocity,
+  extent: Extent,
+  layers: [any Layer],
+  step_m: Length,
+) -> Bool {
+  extent.heights_used == layers.count(layer => @is_measured_by(layer, step_m))
+    and @brackets(layers, step_m, velocity.east_m_s, flow => flow.velocity.east_m_s)
+    and @brackets(layers, step_m, velocity.north_m_s, flow => flow.velocity.north_m_s)
+    and @brackets(layers, step_m, velocity.up_m_s, flow => flow.velocity.up_m_s)
 }
 
 // A claim can't add up calls that may panic, but it reads this as none if it does. A call of
@@ -167,32 +182,29 @@ spec fn Rotor.measured_sum(
 // area that it's divided by.
 pub spec fn Rotor.has_weighted_means(
   self,
-  mean: Mean,
+  velocity: Velocity,
+  speed_m_s: Speed,
   layers: [any Layer],
   step_m: Length,
 ) -> Bool {
   area = @measured_sum(layers, step_m, _ => 1)
   area > 0
     and is_quotient(
-      mean.east_m_s,
+      velocity.east_m_s,
       @measured_sum(layers, step_m, flow => flow.velocity.east_m_s.units),
       area,
     )
     and is_quotient(
-      mean.north_m_s,
+      velocity.north_m_s,
       @measured_sum(layers, step_m, flow => flow.velocity.north_m_s.units),
       area,
     )
     and is_quotient(
-      mean.up_m_s,
+      velocity.up_m_s,
       @measured_sum(layers, step_m, flow => flow.velocity.up_m_s.units),
       area,
     )
-    and is_quotient(
-      mean.speed_m_s,
-      @measured_sum(layers, step_m, flow => flow.speed_m_s.units),
-      area,
-    )
+    and is_quotient(speed_m_s, @measured_sum(layers, step_m, flow => flow.speed_m_s.units), area)
 }
 
 spec fn Rotor.disc_area(self, layers: [any Layer], step_m: Length) -> Int {
@@ -201,12 +213,17 @@ spec fn Rotor.disc_area(self, layers: [any Layer], step_m: Length) -> Int {
 
 // The coverage is the measured share of the disc, rounded down. So any height that's lost shows in
 // it.
-pub spec fn Rotor.has_true_coverage(self, mean: Mean, layers: [any Layer], step_m: Length) -> Bool {
+pub spec fn Rotor.has_true_coverage(
+  self,
+  coverage: Share,
+  layers: [any Layer],
+  step_m: Length,
+) -> Bool {
   disc = @disc_area(layers, step_m)
-  mean.coverage.units * disc
+  coverage.units * disc
       <= 1000 * @measured_sum(layers, step_m, _ => 1)
-      < (mean.coverage.units + 1) * disc
-    and (mean.coverage == 1)
+      < (coverage.units + 1) * disc
+    and (coverage == 1)
       == (layers.count(layer => @holds(layer, step_m) and layer.current() is none) == 0)
 }
 
@@ -218,10 +235,16 @@ pub spec fn Rotor.count_three_beams(self, layers: [any Layer], step_m: Length) -
 
 pub fn Rotor.average(self, layers: [any Layer], step_m: Length) -> Average {
   claim @is_fair_average(result, layers, step_m)
-  claim if result is :averaged(mean) { @has_weighted_means(mean, layers, step_m) }
-  claim if result is :averaged(mean) { @has_true_coverage(mean, layers, step_m) }
   claim if result is :averaged(mean) {
-    mean.three_beam_heights == @count_three_beams(layers, step_m)
+    @has_weighted_means(mean.velocity.value, mean.speed_m_s, layers, step_m)
+  }
+
+  claim if result is :averaged(mean) {
+    @has_true_coverage(mean.extent.value.coverage, layers, step_m)
+  }
+
+  claim if result is :averaged(mean) {
+    mean.extent.value.three_beam_heights == @count_three_beams(layers, step_m)
   }
 
   var bands = List<Band>(), disc_area = 0, three_beam_heights = 0
@@ -272,13 +295,13 @@ pub fn Rotor.average(self, layers: [any Layer], step_m: Length) -> Average {
   proof terms_sum_as_bands(up, bands, flow => flow.velocity.up_m_s)
   proof terms_sum_as_bands(speed, bands, flow => flow.speed_m_s)
   :averaged(Mean {
-    east_m_s: weighted_mean(east),
-    north_m_s: weighted_mean(north),
-    up_m_s: weighted_mean(up),
+    velocity: Flat(Velocity {
+      east_m_s: weighted_mean(east),
+      north_m_s: weighted_mean(north),
+      up_m_s: weighted_mean(up),
+    }),
     speed_m_s: weighted_mean(speed),
-    coverage,
-    heights_used: bands.size,
-    three_beam_heights,
+    extent: Flat(Extent { coverage, heights_used: bands.size, three_beam_heights }),
   })
 }
 

@@ -1,5 +1,4 @@
 import ./levels { Flow, Level, Rejection }
-import ./velocity { Velocity }
 
 const rotor = Rotor { hub_height_m: 10, diameter_m: 4 }
 const lost = Flow.rejected(Rejection { reason: :weak_echo })
@@ -21,9 +20,12 @@ fn mean(flows: [Flow; 6]) -> Mean {
   found
 }
 
+fn Mean.east(self) -> Speed { @velocity.value.east_m_s }
+
 test "each height counts by its area, and those outside the disc don't count" {
   found = mean([eastward(9), eastward(1), eastward(2), eastward(2), eastward(1), lost])
-  expect (found.east_m_s, found.coverage, found.heights_used) == (1.609, 1, 4)
+  expect found.east() == 1.609
+  expect (found.extent.value.coverage, found.extent.value.heights_used) == (1, 4)
 }
 
 test "a rejected height lowers the coverage, and not the average" {
@@ -37,23 +39,19 @@ test "a rejected height lowers the coverage, and not the average" {
     lost,
   ])
     == Mean {
-      east_m_s: 3,
-      north_m_s: -4,
-      up_m_s: 0.1,
+      velocity: Flat(flow),
       speed_m_s: 5,
-      coverage: 0.695,
-      heights_used: 3,
-      three_beam_heights: 1,
+      extent: Flat(Extent { coverage: 0.695, heights_used: 3, three_beam_heights: 1 }),
     }
 }
 
 test "a measured zero does count" {
-  expect mean([lost, lost, eastward(0), eastward(2), lost, lost]).east_m_s == 1
+  expect mean([lost, lost, eastward(0), eastward(2), lost, lost]).east() == 1
 }
 
 test "opposite flows cancel in the velocity, and not in the speed" {
   found = mean([lost, lost, eastward(-2), eastward(2), lost, lost])
-  expect (found.east_m_s, found.speed_m_s) == (0, 2)
+  expect (found.east(), found.speed_m_s) == (0, 2)
 }
 
 expect average([eastward(1), lost, lost, lost, lost, eastward(1)]) == :no_data
@@ -77,7 +75,7 @@ expect Rotor { hub_height_m: 5500, diameter_m: 11_000 }.area_at(0, 0.001) == 1
 test "a rotor of any size averages one height to itself" (any_rotor: Rotor, step_m: Length) {
   top = min(any_rotor.hub_height_m + any_rotor.diameter_m.div(2, :floor), 11_000)
   level = Level { height_m: top, flow: eastward(2), beam_rejections: [none; 4] }
-  expect any_rotor.average([level], step_m) is :averaged(mean) and mean.east_m_s == 2
+  expect any_rotor.average([level], step_m) is :averaged(mean) and mean.east() == 2
 }
 
 // The claims take each band's area from the code, so these check the areas themselves.
@@ -116,7 +114,7 @@ test "any rotor's bands make up its disc, and each matches a count of thin strip
 
 test "a rejected height isn't a zero, even among flows on both sides of zero" {
   found = mean([lost, lost, eastward(-1), eastward(3), lost, lost])
-  expect (found.east_m_s, found.speed_m_s, found.coverage) == (1, 2, 0.608)
+  expect (found.east(), found.speed_m_s, found.extent.value.coverage) == (1, 2, 0.608)
 }
 
 test "the power speed weighs cubes by area, over just the measured part of the disc" {

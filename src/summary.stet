@@ -1,4 +1,5 @@
 // One line of output with --period: the mean flow from the seabed up, over a period of time.
+import format { Flat }
 import json { Json }
 import time { Timestamp }
 import ./levels { Level }
@@ -6,21 +7,18 @@ import ./period { Period, Second }
 import ./ping { Ping }
 import ./profile
 import ./heights { Heights }
-import ./rotor { Mean, Share }
+import ./rotor { Extent }
 import ./setup { Setup }
 import ./tally { Percent, Row, Tally }
 import ./velocity { Direction, Speed, Velocity }
 
+// A profile's rotor.Mean, with two more fields in the middle of it as it's written.
 pub data RotorMean {
-  east_m_s: Speed,
-  north_m_s: Speed,
-  up_m_s: Speed,
+  velocity: Flat<Velocity>,
   speed_m_s: Speed,
   toward_deg: Direction?,
   power_speed_m_s: Speed,
-  coverage: Share,
-  heights_used: Int,
-  three_beam_heights: Int,
+  extent: Flat<Extent>,
 }
 
 pub RotorMean is Json { writes_null = true }
@@ -35,21 +33,11 @@ pub Summary is Json
 spec fn RotorAverage.averages(self, rows: [Row], setup: Setup) -> Bool {
   step_m = setup.heights.step_m
   :averaged(disc) = self else return setup.rotor.is_fair_average(:no_data, rows, step_m)
-  velocity = Velocity { east_m_s: disc.east_m_s, north_m_s: disc.north_m_s, up_m_s: disc.up_m_s }
-  mean = Mean {
-    east_m_s: disc.east_m_s,
-    north_m_s: disc.north_m_s,
-    up_m_s: disc.up_m_s,
-    speed_m_s: disc.speed_m_s,
-    coverage: disc.coverage,
-    heights_used: disc.heights_used,
-    three_beam_heights: disc.three_beam_heights,
-  }
-
-  setup.rotor.is_fair_average(:averaged(mean), rows, step_m)
-    and setup.rotor.has_weighted_means(mean, rows, step_m)
-    and setup.rotor.has_true_coverage(mean, rows, step_m)
-    and disc.three_beam_heights == setup.rotor.count_three_beams(rows, step_m)
+  (velocity, extent) = (disc.velocity.value, disc.extent.value)
+  setup.rotor.is_fair_mean(velocity, extent, rows, step_m)
+    and setup.rotor.has_weighted_means(velocity, disc.speed_m_s, rows, step_m)
+    and setup.rotor.has_true_coverage(extent.coverage, rows, step_m)
+    and extent.three_beam_heights == setup.rotor.count_three_beams(rows, step_m)
     and setup.rotor.is_power_speed(disc.power_speed_m_s, rows, step_m)
     and disc.toward_deg == velocity.toward_deg()
 }
@@ -58,17 +46,12 @@ fn average_rotor(rows: [Row], setup: Setup) -> RotorAverage {
   claim result.averages(rows, setup)
 
   :averaged(mean) = setup.rotor.average(rows, setup.heights.step_m) else return :no_data
-  velocity = Velocity { east_m_s: mean.east_m_s, north_m_s: mean.north_m_s, up_m_s: mean.up_m_s }
   :averaged(RotorMean {
-    east_m_s: mean.east_m_s,
-    north_m_s: mean.north_m_s,
-    up_m_s: mean.up_m_s,
+    velocity: mean.velocity,
     speed_m_s: mean.speed_m_s,
-    toward_deg: velocity.toward_deg(),
+    toward_deg: mean.velocity.value.toward_deg(),
     power_speed_m_s: setup.rotor.power_speed(rows, setup.heights.step_m),
-    coverage: mean.coverage,
-    heights_used: mean.heights_used,
-    three_beam_heights: mean.three_beam_heights,
+    extent: mean.extent,
   })
 }
 

@@ -54,7 +54,8 @@ fn is_nearest<D: Decimal>(written: D, exact: F64) -> Bool {
   (F64(written.units) / 1000.0).is_near(exact, 0.000500001)
 }
 
-fn points_along(toward_deg: Direction?, east: Speed, north: Speed) -> Bool {
+fn points_along(toward_deg: Direction?, flow: Velocity) -> Bool {
+  (east, north) = (flow.east_m_s, flow.north_m_s)
   degrees = toward_deg else return east == 0 and north == 0
   radians = F64(degrees).to_radians()
   cosine = (radians.sin() * F64(east) + radians.cos() * F64(north)) / F64(east).hypot(F64(north))
@@ -85,11 +86,11 @@ fn check_row(row: Row, profiles: [Profile], at: Int, min_good: Percent) {
 
   :averaged(flow) = row.flow else panic("a height wasn't averaged")
   speeds = speeds_at(profiles, at)
-  expect is_nearest(flow.east_m_s, mean(good.map(one => F64(one.east_m_s))))
-  expect is_nearest(flow.north_m_s, mean(good.map(one => F64(one.north_m_s))))
-  expect is_nearest(flow.up_m_s, mean(good.map(one => F64(one.up_m_s))))
+  expect is_nearest(flow.velocity.value.east_m_s, mean(good.map(one => F64(one.east_m_s))))
+  expect is_nearest(flow.velocity.value.north_m_s, mean(good.map(one => F64(one.north_m_s))))
+  expect is_nearest(flow.velocity.value.up_m_s, mean(good.map(one => F64(one.up_m_s))))
   expect is_nearest(flow.speed_m_s, mean(speeds))
-  expect points_along(flow.toward_deg, flow.east_m_s, flow.north_m_s)
+  expect points_along(flow.toward_deg, flow.velocity.value)
   expect (flow.turbulence is none) == (good.size == 1 or flow.speed_m_s == 0)
   if flow.turbulence is some(written) {
     deviation = mean(speeds.map(speed => (speed - mean(speeds)).powi(2))).sqrt()
@@ -106,23 +107,26 @@ fn Summary.flow(self, at: Int) -> tally.MeanFlow {
   flow
 }
 
+fn Summary.velocity(self, at: Int) -> Velocity { @flow(at).velocity.value }
+
 fn check_rotor(found: Summary, profiles: [Profile]) {
   used = [1, 2, 3].filter(at => found.heights[at].flow is :averaged(_))
   expect (found.rotor == :no_data) == used.is_empty()
   :averaged(disc) = found.rotor else return
-  expect is_nearest(disc.east_m_s, by_area(used, at => F64(found.flow(at).east_m_s)))
-  expect is_nearest(disc.north_m_s, by_area(used, at => F64(found.flow(at).north_m_s)))
-  expect is_nearest(disc.up_m_s, by_area(used, at => F64(found.flow(at).up_m_s)))
+  (velocity, extent) = (disc.velocity.value, disc.extent.value)
+  expect is_nearest(velocity.east_m_s, by_area(used, at => F64(found.velocity(at).east_m_s)))
+  expect is_nearest(velocity.north_m_s, by_area(used, at => F64(found.velocity(at).north_m_s)))
+  expect is_nearest(velocity.up_m_s, by_area(used, at => F64(found.velocity(at).up_m_s)))
   expect is_nearest(disc.speed_m_s, by_area(used, at => F64(found.flow(at).speed_m_s)))
-  expect points_along(disc.toward_deg, disc.east_m_s, disc.north_m_s)
+  expect points_along(disc.toward_deg, velocity)
 
   cubes = by_area(used, at => mean(speeds_at(profiles, at).map(speed => speed.powi(3))))
   expect is_nearest(disc.power_speed_m_s, cubes.cbrt())
 
   share = mean(used.map(at => areas[at])) * F64(used.size)
-  expect F64(disc.coverage.units) == (share * 1000.0 + 1e-6).floor()
-  expect disc.heights_used == used.size
-  expect disc.three_beam_heights == used.count(at => found.heights[at].three_beam_pings > 0)
+  expect F64(extent.coverage.units) == (share * 1000.0 + 1e-6).floor()
+  expect extent.heights_used == used.size
+  expect extent.three_beam_heights == used.count(at => found.heights[at].three_beam_pings > 0)
 }
 
 test "summaries match a plain model, even if the clock jumps" (

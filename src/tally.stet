@@ -1,4 +1,5 @@
 // Adds up one height's flow over a period, in a fixed amount of memory.
+import format { Flat }
 import json { Json }
 import ./heights { Height }
 import ./layer { Current, Layer }
@@ -11,9 +12,7 @@ pub type Percent = Int where 0 <= it <= 100, "must be a whole number from 0 to 1
 pub type Ratio = Decimal(3)
 
 pub data MeanFlow {
-  east_m_s: Speed,
-  north_m_s: Speed,
-  up_m_s: Speed,
+  velocity: Flat<Velocity>,
   speed_m_s: Speed,  // of the horizontal speeds, which don't cancel when the tide turns
   toward_deg: Direction?,
   turbulence: Ratio?,
@@ -41,11 +40,7 @@ pub Row is Layer {
 
   fn current(self) -> Current? {
     claim match (@flow, result) {
-      (:averaged(flow), some(given)) => (
-        given.velocity.east_m_s,
-        given.velocity.north_m_s,
-        given.velocity.up_m_s,
-      ) == (flow.east_m_s, flow.north_m_s, flow.up_m_s)
+      (:averaged(flow), some(given)) => given.velocity == flow.velocity.value
         and (given.speed_m_s, given.cubed_speed) == (flow.speed_m_s, flow.cubed_speed)
         and given.has_three_beams == (@three_beam_pings > 0)
       (:rejected(_), none) => true
@@ -54,11 +49,7 @@ pub Row is Layer {
 
     :averaged(flow) = @flow else return none
     Current {
-      velocity: Velocity {
-        east_m_s: flow.east_m_s,
-        north_m_s: flow.north_m_s,
-        up_m_s: flow.up_m_s,
-      },
+      velocity: flow.velocity.value,
       speed_m_s: flow.speed_m_s,
       cubed_speed: flow.cubed_speed,
       has_three_beams: @three_beam_pings > 0,
@@ -151,13 +142,13 @@ spec fn is_mean(mean: Int, total: Int, count: Int) -> Bool {
 spec fn MeanFlow.averages(self, good: [Current]) -> Bool {
   speeds = good.sum(one => one.speed_m_s.units)
   squares = good.sum(one => one.speed_m_s.units * one.speed_m_s.units)
-  is_mean(@east_m_s.units, good.sum(one => one.velocity.east_m_s.units), good.size)
-    and is_mean(@north_m_s.units, good.sum(one => one.velocity.north_m_s.units), good.size)
-    and is_mean(@up_m_s.units, good.sum(one => one.velocity.up_m_s.units), good.size)
+  velocity = @velocity.value
+  is_mean(velocity.east_m_s.units, good.sum(one => one.velocity.east_m_s.units), good.size)
+    and is_mean(velocity.north_m_s.units, good.sum(one => one.velocity.north_m_s.units), good.size)
+    and is_mean(velocity.up_m_s.units, good.sum(one => one.velocity.up_m_s.units), good.size)
     and is_mean(@speed_m_s.units, speeds, good.size)
     and is_mean(@cubed_speed, good.sum(one => one.cubed_speed), good.size)
-    and @toward_deg
-      == Velocity { east_m_s: @east_m_s, north_m_s: @north_m_s, up_m_s: @up_m_s }.toward_deg()
+    and @toward_deg == velocity.toward_deg()
     and if good.size == 1 or @speed_m_s == 0 {
       @turbulence is none
     } else {
@@ -196,9 +187,7 @@ fn Tally.mean_flow(self) -> MeanFlow {
 
   speed_m_s = mean(@speeds, @good_pings)
   MeanFlow {
-    east_m_s: velocity.east_m_s,
-    north_m_s: velocity.north_m_s,
-    up_m_s: velocity.up_m_s,
+    velocity: Flat(velocity),
     speed_m_s,
     toward_deg: velocity.toward_deg(),
     turbulence: if @good_pings == 1 or speed_m_s == 0 {

@@ -29,9 +29,7 @@ test "a height is averaged over just its good pings" {
   expect row_of([lost(), marked, lost(), northward(1)]) == Row {
     height_m: 2,
     flow: :averaged(MeanFlow {
-      east_m_s: 1.5,
-      north_m_s: -1.5,
-      up_m_s: 0.1,
+      velocity: Flat(Velocity { east_m_s: 1.5, north_m_s: -1.5, up_m_s: 0.1 }),
       speed_m_s: 3,
       toward_deg: 135,
       turbulence: 0.667,
@@ -44,13 +42,13 @@ test "a height is averaged over just its good pings" {
 
 test "a turning tide cancels in the velocity, and not in the speed" {
   found = mean_of([2, -2])
-  expect (found.north_m_s, found.speed_m_s) == (0, 2)
+  expect (found.velocity.value.north_m_s, found.speed_m_s) == (0, 2)
   expect found.toward_deg is none and found.turbulence == 0
 }
 
 test "ties go to even" {
   expect mean_of([2, 2.001]).speed_m_s == 2
-  expect mean_of([-2.001, -2.002]).north_m_s == -2.002
+  expect mean_of([-2.001, -2.002]).velocity.value.north_m_s == -2.002
   expect mean_of([0.999, 3.001]).turbulence == 0.5
   expect mean_of([0.997, 3.003]).turbulence == 0.502
 }
@@ -67,7 +65,8 @@ test "there's no turbulence for one ping, or a speed that's written as 0" {
 
 test "a long period at the highest speed doesn't overflow" {
   found = mean_of(List.filled_by(200_000, at => if at % 2 == 0 { 10_000 } else { -5000 }))
-  expect (found.north_m_s, found.speed_m_s) == (2500, 7500) and found.turbulence == 0.333
+  expect (found.velocity.value.north_m_s, found.speed_m_s) == (2500, 7500)
+    and found.turbulence == 0.333
 }
 
 test "a height needs its share of good pings" {
