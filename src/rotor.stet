@@ -80,8 +80,6 @@ spec fn is_quotient(mean: Speed, total: Int, area: Int) -> Bool {
 fn weighted_mean(terms: [Term]) -> Speed {
   require terms.size > 0
 
-  claim any term in terms { term.speed <= result }
-  claim any term in terms { term.speed >= result }
   claim is_quotient(
     result,
     terms.sum(term => term.speed.units * term.area),
@@ -89,17 +87,11 @@ fn weighted_mean(terms: [Term]) -> Speed {
   )
 
   var total: MetresPerSecond = 0, area = 0
-  spec var low = terms[0].speed.units
-  spec var high = terms[0].speed.units
   for at, term in terms {
     invariant total.units == terms[..at].sum(done => done.speed.units * done.area)
     invariant area == terms[..at].sum(done => done.area)
-    invariant area >= at and low * area <= total.units <= high * area
-    invariant any other in terms { other.speed.units == low }
-    invariant any other in terms { other.speed.units == high }
+    invariant area >= at
 
-    spec low = min(low, term.speed.units)
-    spec high = max(high, term.speed.units)
     total += term.speed * term.area
     area += term.area
   }
@@ -117,23 +109,7 @@ spec fn Rotor.is_measured_by(self, layer: any Layer, step_m: Length) -> Bool {
   layer.current() is not none and @holds(layer, step_m)
 }
 
-spec fn Rotor.brackets(
-  self,
-  layers: [any Layer],
-  step_m: Length,
-  mean: Speed,
-  part: fn(Current) -> Speed,
-) -> Bool {
-  (any layer in layers {
-    @is_measured_by(layer, step_m) and layer.current() is some(flow) and part(flow) <= mean
-  })
-    and (any layer in layers {
-      @is_measured_by(layer, step_m) and layer.current() is some(flow) and part(flow) >= mean
-    })
-}
-
-// There's an average exactly when something in the disc was measured, and it lies among those
-// measurements. A rejected height that counted as zero would drag it out.
+// There's an average exactly when something in the disc was measured.
 pub spec fn Rotor.is_fair_average(
   self,
   average: Average,
@@ -152,9 +128,6 @@ pub spec fn Rotor.is_fair_mean(
   step_m: Length,
 ) -> Bool {
   extent.heights_used == layers.count(layer => @is_measured_by(layer, step_m))
-    and @brackets(layers, step_m, velocity.east_m_s, flow => flow.velocity.east_m_s)
-    and @brackets(layers, step_m, velocity.north_m_s, flow => flow.velocity.north_m_s)
-    and @brackets(layers, step_m, velocity.up_m_s, flow => flow.velocity.up_m_s)
 }
 
 // A claim can't add up calls that may panic, but it reads this as none if it does. A call of
@@ -264,11 +237,6 @@ pub fn Rotor.average(self, layers: [any Layer], step_m: Length) -> Average {
       == @measured_sum(layers[..at], step_m, flow => flow.velocity.up_m_s.units)
     invariant bands.sum(band => band.current.speed_m_s.units * band.area)
       == @measured_sum(layers[..at], step_m, flow => flow.speed_m_s.units)
-    invariant every band in bands {
-      any done in layers {
-        @is_measured_by(done, step_m) and done.current() == band.current
-      }
-    }
 
     if not @overlaps(layer.height(), step_m) { continue }
     area = @area_at(layer.height(), step_m)

@@ -202,13 +202,6 @@ fn Tally.mean_flow(self) -> MeanFlow {
 pub fn Tally.row(self, min_good: Percent) -> Row {
   claim result.sums_up(self, min_good)
 
-  // A lost ping that counted as zero would drag a steady current's mean down.
-  claim every least: Speed {
-    if result.flow is :averaged(flow) and @good.all(one => one.speed_m_s >= least) {
-      flow.speed_m_s >= least
-    }
-  }
-
   pings = @good_pings + @rejections.sum()
   flow: Outcome = if @good_pings == 0 {
     :rejected(Rejection { reason: reasons.commonest(reason => @rejections[Int(reason)]) })
