@@ -46,17 +46,7 @@ pub fn straighten(ping: Ping, setup: Setup) -> Profile {
     result.rotor == :no_data and every level in result.heights { level.velocity() is none }
   }
 
-  claim setup.rotor.is_fair_average(result.rotor, result.heights, setup.heights.step_m)
-  claim if result.rotor is :averaged(mean) {
-    setup.rotor.has_weighted_means(
-      mean.velocity.value, mean.speed_m_s, result.heights, setup.heights.step_m,
-    )
-      and setup.rotor.has_true_coverage(
-        mean.extent.value.coverage, result.heights, setup.heights.step_m,
-      )
-      and mean.extent.value.three_beam_heights
-        == setup.rotor.count_three_beams(result.heights, setup.heights.step_m)
-  }
+  claim setup.rotor.is_average(result.rotor, result.heights, setup.heights.step_m)
 
   heights = stuck_beam.reject_doubtful_three_beams(
     levels.measure(ping, setup.heights.list(), setup.instrument, setup.screening)

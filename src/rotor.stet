@@ -105,31 +105,6 @@ spec fn Rotor.holds(self, layer: any Layer, step_m: Length) -> Bool {
     and layer.height() * 2 - step_m < @hub_height_m * 2 + @diameter_m
 }
 
-spec fn Rotor.is_measured_by(self, layer: any Layer, step_m: Length) -> Bool {
-  layer.current() is not none and @holds(layer, step_m)
-}
-
-// There's an average exactly when something in the disc was measured.
-pub spec fn Rotor.is_fair_average(
-  self,
-  average: Average,
-  layers: [any Layer],
-  step_m: Length,
-) -> Bool {
-  :averaged(mean) = average else return layers.count(layer => @is_measured_by(layer, step_m)) == 0
-  @is_fair_mean(mean.velocity.value, mean.extent.value, layers, step_m)
-}
-
-pub spec fn Rotor.is_fair_mean(
-  self,
-  velocity: Velocity,
-  extent: Extent,
-  layers: [any Layer],
-  step_m: Length,
-) -> Bool {
-  extent.heights_used == layers.count(layer => @is_measured_by(layer, step_m))
-}
-
 // A claim can't add up calls that may panic, but it reads this as none if it does. A call of
 // `average` that returns has made the same calls, so its claims never meet the zero below.
 fn Rotor.known_area(self, height_m: Height, step_m: Length) -> Area? { @area_at(height_m, step_m) }
@@ -153,7 +128,7 @@ spec fn Rotor.measured_sum(
 
 // Each of the four means is weighted by area. A rejected height is in neither the total nor the
 // area that it's divided by.
-pub spec fn Rotor.has_weighted_means(
+spec fn Rotor.has_weighted_means(
   self,
   velocity: Velocity,
   speed_m_s: Speed,
@@ -186,7 +161,7 @@ spec fn Rotor.disc_area(self, layers: [any Layer], step_m: Length) -> Int {
 
 // The coverage is the measured share of the disc, rounded down. So any height that's lost shows in
 // it.
-pub spec fn Rotor.has_true_coverage(
+spec fn Rotor.has_true_coverage(
   self,
   coverage: Share,
   layers: [any Layer],
@@ -200,29 +175,43 @@ pub spec fn Rotor.has_true_coverage(
       == (layers.count(layer => @holds(layer, step_m) and layer.current() is none) == 0)
 }
 
-pub spec fn Rotor.count_three_beams(self, layers: [any Layer], step_m: Length) -> Int {
+spec fn Rotor.count_measured(self, layers: [any Layer], step_m: Length) -> Int {
+  layers.count(layer => @holds(layer, step_m) and layer.current() is not none)
+}
+
+spec fn Rotor.count_three_beams(self, layers: [any Layer], step_m: Length) -> Int {
   layers.count(
     layer => @holds(layer, step_m) and layer.current() is some(flow) and flow.has_three_beams
   )
 }
 
+// All that's promised of a mean across the rotor, in a profile or in a summary.
+pub spec fn Rotor.is_mean(
+  self,
+  velocity: Velocity,
+  speed_m_s: Speed,
+  extent: Extent,
+  layers: [any Layer],
+  step_m: Length,
+) -> Bool {
+  @has_weighted_means(velocity, speed_m_s, layers, step_m)
+    and @has_true_coverage(extent.coverage, layers, step_m)
+    and extent.heights_used == @count_measured(layers, step_m)
+    and extent.three_beam_heights == @count_three_beams(layers, step_m)
+}
+
+// There's a mean exactly when something in the disc was measured.
+pub spec fn Rotor.is_average(self, average: Average, layers: [any Layer], step_m: Length) -> Bool {
+  :averaged(mean) = average else return @count_measured(layers, step_m) == 0
+  @is_mean(mean.velocity.value, mean.speed_m_s, mean.extent.value, layers, step_m)
+}
+
 pub fn Rotor.average(self, layers: [any Layer], step_m: Length) -> Average {
-  claim @is_fair_average(result, layers, step_m)
-  claim if result is :averaged(mean) {
-    @has_weighted_means(mean.velocity.value, mean.speed_m_s, layers, step_m)
-  }
-
-  claim if result is :averaged(mean) {
-    @has_true_coverage(mean.extent.value.coverage, layers, step_m)
-  }
-
-  claim if result is :averaged(mean) {
-    mean.extent.value.three_beam_heights == @count_three_beams(layers, step_m)
-  }
+  claim @is_average(result, layers, step_m)
 
   var bands = List<Band>(), disc_area = 0, three_beam_heights = 0
   for at, layer in layers {
-    invariant bands.size == layers[..at].count(done => @is_measured_by(done, step_m))
+    invariant bands.size == @count_measured(layers[..at], step_m)
     invariant three_beam_heights == @count_three_beams(layers[..at], step_m)
     invariant disc_area == @disc_area(layers[..at], step_m)
     invariant bands.sum(band => band.area) <= disc_area

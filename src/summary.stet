@@ -32,14 +32,10 @@ pub Summary is Json
 // It meets all that's claimed of a profile's rotor, and has the right direction and power speed.
 spec fn RotorAverage.averages(self, rows: [Row], setup: Setup) -> Bool {
   step_m = setup.heights.step_m
-  :averaged(disc) = self else return setup.rotor.is_fair_average(:no_data, rows, step_m)
-  (velocity, extent) = (disc.velocity.value, disc.extent.value)
-  setup.rotor.is_fair_mean(velocity, extent, rows, step_m)
-    and setup.rotor.has_weighted_means(velocity, disc.speed_m_s, rows, step_m)
-    and setup.rotor.has_true_coverage(extent.coverage, rows, step_m)
-    and extent.three_beam_heights == setup.rotor.count_three_beams(rows, step_m)
+  :averaged(disc) = self else return setup.rotor.is_average(:no_data, rows, step_m)
+  setup.rotor.is_mean(disc.velocity.value, disc.speed_m_s, disc.extent.value, rows, step_m)
     and setup.rotor.is_power_speed(disc.power_speed_m_s, rows, step_m)
-    and disc.toward_deg == velocity.toward_deg()
+    and disc.toward_deg == disc.velocity.value.toward_deg()
 }
 
 fn average_rotor(rows: [Row], setup: Setup) -> RotorAverage {
