@@ -11,9 +11,15 @@ pub data Heights { lowest_m: Height, highest_m: Height, step_m: Length }
 
 pub Heights is Json
 
+// Every height appears exactly once, in order.
+pub spec fn Heights.are_listed_in(self, listed: [Height]) -> Bool {
+  listed.first() == @lowest_m
+    and listed.last() == @highest_m
+    and every at in 1..listed.size { listed[at] == listed[at - 1] + @step_m }
+}
+
 pub fn Heights.list(self) -> List<Height> {
-  claim result.first() == @lowest_m and result.last() == @highest_m
-  claim every at in 1..result.size { result[at] == result[at - 1] + @step_m }
+  claim @are_listed_in(result)
 
   steps = (@highest_m - @lowest_m).units / @step_m.units
   List.filled_by(steps + 1, at => @lowest_m + @step_m * at)

@@ -12,13 +12,7 @@ pub data Profile { time: Text, rotor: Average, heights: List<Level> }
 pub Profile is Json
 
 pub fn straighten(ping: Ping, setup: Setup) -> Profile {
-  // Every height appears exactly once, in order.
-  claim result.heights.first()?.height_m == setup.heights.lowest_m
-  claim result.heights.last()?.height_m == setup.heights.highest_m
-  claim every at in 1..result.heights.size {
-    result.heights[at].height_m == result.heights[at - 1].height_m + setup.heights.step_m
-  }
-
+  claim setup.heights.are_listed_in(result.heights.map(level => level.height_m))
   claim every level in result.heights { level.agrees_with_beams() }
 
   // Each height's reasons and speeds are those that screening and filling left where the beams

@@ -57,11 +57,7 @@ type Run { start: Second, pings: Int, tallies: List<Tally> }
   claim every total in @tallies { total.good.size + total.lost.size == @pings }
 
 spec fn Run.lists(self, wanted: Heights) -> Bool {
-  @tallies.first()?.height_m == wanted.lowest_m
-    and @tallies.last()?.height_m == wanted.highest_m
-    and every at in 1..@tallies.size {
-      @tallies[at].height_m == @tallies[at - 1].height_m + wanted.step_m
-    }
+  wanted.are_listed_in(@tallies.map(total => total.height_m))
 }
 
 // A run has one more ping than it had, whose profile has these levels.
@@ -153,13 +149,8 @@ pub fn Summarizer.finish(edit self) -> Summary? {
     none => result is none
   }
 
-  // Every height appears exactly once, in order.
   claim if result is some(ended) {
-    ended.heights.first()?.height_m == @setup.heights.lowest_m
-      and ended.heights.last()?.height_m == @setup.heights.highest_m
-      and every at in 1..ended.heights.size {
-        ended.heights[at].height_m == ended.heights[at - 1].height_m + @setup.heights.step_m
-      }
+    @setup.heights.are_listed_in(ended.heights.map(row => row.height_m))
   }
 
   run = try @open.take()
