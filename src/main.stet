@@ -33,34 +33,56 @@ const default_min_good = 50
 
 data OutputLost { what: LogLine, cause: io.Error }
 
-// Handles each line's ping, and returns whether every line was one. One damaged line shouldn't cost
-// the rest of a deployment, so it's reported and skipped.
-fn each_ping(take input: io.Reader, handle: fn(Ping) fails InvalidTime | OutputLost) -> Bool {
-  var line_number = 0, all_read = true
-  is_file = input.size() is not none
-  canceled = io.Error { path: input.name, reason: :canceled }
-  input.each_line(line => {
-    // A signal fails the next read. The lines that were already taken from a feed can't be had
-    // again, so they're handled first. A file keeps its own, so there's no need to wait for them.
-    if is_file and not tasks.yield_now() { fail canceled }
+// What became of the input, by the time that it ended or the program was stopped.
+type Ending = all_read | lines_skipped | unreadable(io.Error)
 
-    line_number += 1
-    if line.trim().is_empty() { return }
-    handle(ping.parse(line)) catch e {
-      if e is OutputLost(lost) { fail lost }
-      Log.line("straighten: skipped line {line_number}: {e}")
-      all_read = false
+data Stopped {}
+
+// Handles each line's ping, until the input ends, a read fails or a signal cancels the task. One
+// damaged line shouldn't cost the rest of a deployment, so it's reported and skipped.
+fn each_ping(path: Path?, handle: fn(Ping) fails InvalidTime | OutputLost) -> Ending {
+  var line_number = 0, ending = Ending.all_read
+  {
+    input = io.reader_or_stdin(path)
+    is_file = input.size() is not none
+    input.each_line(line => {
+      // A file can be read again, so it's left at once. A feed's lines can't, so those that were
+      // already taken are handled, and it's the next read that's canceled.
+      if is_file and not tasks.yield_now() { fail Stopped {} }
+
+      line_number += 1
+      if line.trim().is_empty() { return }
+      handle(ping.parse(line)) catch e {
+        if e is OutputLost(lost) { fail lost }
+        Log.line("straighten: skipped line {line_number}: {e}")
+        ending = :lines_skipped
+      }
+    })
+  } catch e {
+    match e {
+      Stopped(_) | io.Error { reason: :canceled, .. } => {}
+      io.Error(unread) => return :unreadable(unread)
+      OutputLost(lost) => fail lost
     }
-  })
+  }
 
-  all_read
+  ending
 }
 
-fn write_profiles(take input: io.Reader, chosen: Setup) -> Bool {
-  each_ping(input, parsed => {
+// Returns the exit code.
+fn report(ending: Ending) -> u8 {
+  match ending {
+    :all_read => 0
+    :lines_skipped => 1
+    :unreadable(cause) => io.report(2, "straighten: {cause}")
+  }
+}
+
+fn write_profiles(path: Path?, chosen: Setup) -> u8 {
+  report(each_ping(path, parsed => {
     output = json.encode(profile.straighten(parsed, chosen)) + "\n"
     io.write_stdout(output) catch cause { fail OutputLost { what: "profile", cause } }
-  })
+  }))
 }
 
 fn write_summary(ended: Summary?) {
@@ -72,32 +94,27 @@ fn write_summary(ended: Summary?) {
   }
 }
 
-fn write_summaries(take input: io.Reader, take summarizer: Summarizer) -> Bool {
-  all_read = each_ping(input, parsed => {
-    write_summary(summarizer.add(period.parse_time(parsed.time), parsed))
-  }) catch io.Error(unread) {
-    write_summary(summarizer.finish())  // The pings that were read still count.
-    fail unread
-  }
+fn write_summaries(path: Path?, take summarizer: Summarizer) -> u8 {
+  // A stop gives the reader as long as it needs. A second Ctrl-C ends the program at once.
+  (ending, received) = sockets.until_signal([:int, :term], forever, () => {
+    outcome = each_ping(path, parsed => {
+      write_summary(summarizer.add(period.parse_time(parsed.time), parsed))
+    })
 
-  write_summary(summarizer.finish())
-  all_read
-}
-
-fn filter(options: Options, chosen: Setup) -> Bool {
-  path = options.pings?.path()
-  length = options.period else return write_profiles(io.reader_or_stdin(path), chosen)
-  summarizer = Summarizer(chosen, length, options.min_good else default_min_good)
-
-  // The last summary gets as long as its reader needs. A second Ctrl-C ends the program at once.
-  (all_read, received) = sockets.until_signal([:int, :term], forever, () => {
-    write_summaries(io.reader_or_stdin(path), summarizer) catch io.Error { reason: :canceled, .. } {
-      false
-    }
+    // The input's end, a failed read and a stop all come here. Only lost output doesn't.
+    write_summary(summarizer.finish())
+    outcome
   })
 
+  exit_code = report(ending)
   if received is some(signal) { Signals.exit_with_signal(signal) }
-  all_read
+  exit_code
+}
+
+fn filter(options: Options, chosen: Setup) -> u8 {
+  path = options.pings?.path()
+  length = options.period else return write_profiles(path, chosen)
+  write_summaries(path, Summarizer(chosen, length, options.min_good else default_min_good))
 }
 
 fn main() -> u8 {
@@ -106,13 +123,8 @@ fn main() -> u8 {
     return io.report(2, "straighten: can't use the setup: {e}")
   }
 
-  all_read = filter(options, chosen) catch e {
-    return match e {
-      io.Error(unread) => io.report(2, "straighten: {unread}")
-      OutputLost(lost) if lost.cause.reason is :closed => 141  // quietly, as after `| head`
-      OutputLost(lost) => io.report(101, "straighten: couldn't write a {lost.what}: {lost.cause}")
-    }
+  filter(options, chosen) catch lost {
+    if lost.cause.reason is :closed { return 141 }  // quietly, as after `| head`
+    io.report(101, "straighten: couldn't write a {lost.what}: {lost.cause}")
   }
-
-  if all_read { 0 } else { 1 }
 }

@@ -1,5 +1,5 @@
 // How the command reads its input and ends. The tests of each other subject are in command/.
-import system { FakeStdin, FakeStdout }
+import system { FakeLog, FakeStdin, FakeStdout }
 import server/scenarios { CommandResult, run_command, start_command, write_file }
 import ./command/helpers {
   cells, due_east, due_north, example, example_east, four_beams, mean, no_data, noon, rejected,
@@ -84,12 +84,25 @@ test "a reader that goes away ends the tool with 141" with scenarios {
 
 const noon_ping = small.ping(cells(4, small_north))
 
+// Fails where the input around it would end.
+type FailingStdin {}
+
+FailingStdin is Stdin {
+  fn read_into(self, edit into: [u8]) -> Stdin.read_into {
+    answer = Stdin.read_into(edit into)
+    if answer is :ok(count) { :ok(count) } else { :failed(:denied) }
+  }
+
+  forward read, open_file, stat_file
+}
+
 test "the pings before a failed read still get their summary"
-    with Stdin = FakeStdin.new(noon_ping), Stdout = FakeStdout.new() {
-  var input = io.stdin()
-  _ = input.fill(noon_ping.size)
-  Stdin.read_into.answer_next(:failed(:denied))
+    with Stdin = FakeStdin.new(noon_ping),
+      Stdout = FakeStdout.new(),
+      Log = FakeLog.new(),
+      Signals = sockets.FakeSignals.new() {
   summarizer = Summarizer(setup.parse(small.setup), 600, 50)
-  expect write_summaries(input, summarizer) fails io.Error { reason: :denied, .. }
+  with Stdin = FailingStdin {} { expect write_summaries(none, summarizer) == 2 }
   expect Stdout.out == small.even_summary(noon, 1, mean(due_north, 2, "0.0"), 2).bytes
+  expect Log.lines == [`straighten: "standard input": access is denied`]
 }
