@@ -18,15 +18,9 @@ pub fn straighten(ping: Ping, setup: Setup) -> Profile {
   // Each height's reasons and speeds are those that screening and filling left where the beams
   // cross it, unless a misfit, the depth or the tilt is over its limit. Only the rule for a stuck
   // beam changes them after that.
-  claim if levels.measure(
-    ping,
-    setup.heights.list(),
-    setup.instrument,
-    setup.screening,
-  ) returns measured {
-    (every level in measured {
-      level.agrees_with_beams() and level.follows_ping(ping, setup.instrument, setup.screening)
-    }) and stuck_beam.follows_rule(result.heights, measured)
+  spec alone = levels.measure(ping, setup.heights.list(), setup.instrument, setup.screening)
+  claim stuck_beam.follows_rule(result.heights, alone) and every level in alone {
+    level.agrees_with_beams() and level.follows_ping(ping, setup.instrument, setup.screening)
   }
 
   // Once the beams are seen to be wrong, no velocity is given that they couldn't be checked for.
@@ -42,9 +36,13 @@ pub fn straighten(ping: Ping, setup: Setup) -> Profile {
 
   claim setup.rotor.is_average(result.rotor, result.heights, setup.heights.step_m)
 
-  heights = stuck_beam.reject_doubtful_three_beams(
-    levels.measure(ping, setup.heights.list(), setup.instrument, setup.screening)
-  )
+  measured = levels.measure(ping, setup.heights.list(), setup.instrument, setup.screening)
+  heights = stuck_beam.reject_doubtful_three_beams(measured)
+  prove if ping_limits.is_too_deep(ping, setup.screening)
+      or ping_limits.is_too_tilted(ping, setup.screening) {
+    every level in heights { level.flow is :rejected(_) }
+  }
+
   Profile { time: ping.time, rotor: setup.rotor.average(heights, setup.heights.step_m), heights }
 }
 

@@ -196,6 +196,7 @@ pub spec fn Rotor.is_mean(
 ) -> Bool {
   @has_weighted_means(velocity, speed_m_s, layers, step_m)
     and @has_true_coverage(extent.coverage, layers, step_m)
+    and 0 < extent.heights_used
     and extent.heights_used == @count_measured(layers, step_m)
     and extent.three_beam_heights == @count_three_beams(layers, step_m)
 }

@@ -47,6 +47,9 @@ fn dispute_if_three_beams(level: Level) -> Level {
 
 pub fn reject_doubtful_three_beams(take measured: List<Level>) -> List<Level> {
   claim follows_rule(result, measured)
+  claim every at, level in measured {
+    if level.agrees_with_beams() { result[at].agrees_with_beams() }
+  }
 
   agreeing = measured.count(level => level.flow is :four_beams(_))
   disagreeing = measured.count(level => level.beam_rejections == [some(Reason.beams_disagree); 4])
