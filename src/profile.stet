@@ -11,7 +11,14 @@ import ./stuck_beam
 pub data Profile { time: Text, rotor: Average, heights: List<Level> }
 pub Profile is Json
 
+// Returns a profile's heights, without the work of averaging them.
+pub fn levels_of(ping: Ping, setup: Setup) -> List<Level> {
+  measured = levels.measure(ping, setup.heights.list(), setup.instrument, setup.screening)
+  stuck_beam.reject_doubtful_three_beams(measured)
+}
+
 pub fn straighten(ping: Ping, setup: Setup) -> Profile {
+  claim result.heights == levels_of(ping, setup)
   claim setup.heights.are_listed_in(result.heights.map(level => level.height_m))
   claim every level in result.heights { level.agrees_with_beams() }
 
@@ -36,8 +43,7 @@ pub fn straighten(ping: Ping, setup: Setup) -> Profile {
 
   claim setup.rotor.is_average(result.rotor, result.heights, setup.heights.step_m)
 
-  measured = levels.measure(ping, setup.heights.list(), setup.instrument, setup.screening)
-  heights = stuck_beam.reject_doubtful_three_beams(measured)
+  heights = levels_of(ping, setup)
   prove if ping_limits.is_too_deep(ping, setup.screening)
       or ping_limits.is_too_tilted(ping, setup.screening) {
     every level in heights { level.flow is :rejected(_) }

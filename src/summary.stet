@@ -125,8 +125,8 @@ pub fn Summarizer.add(edit self, second: Second, ping: Ping) -> Summary? {
   // It's added as its profile would show it, to the open period or else to a new one.
   claim @open is some(run) and match old @open {
     some(before) if before.start <= second < before.start + @length =>
-      result is none and run.adds_to(before, profile.straighten(ping, @setup).heights)
-    else => run.adds_to(Run(run.start, @setup), profile.straighten(ping, @setup).heights)
+      result is none and run.adds_to(before, profile.levels_of(ping, @setup))
+    else => run.adds_to(Run(run.start, @setup), profile.levels_of(ping, @setup))
   }
 
   claim if result is some(ended) {
@@ -136,7 +136,7 @@ pub fn Summarizer.add(edit self, second: Second, ping: Ping) -> Summary? {
   start = period.start_of(second, @length)
   ended = if @open?.start == start { none } else { @finish() }
   var run = @open.take() else Run(start, @setup)
-  run.add(profile.straighten(ping, @setup).heights)
+  run.add(profile.levels_of(ping, @setup))
   @open = run
   ended
 }
