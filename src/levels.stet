@@ -227,6 +227,7 @@ fn combine(
   claim result.is_made_from(readings, directions, max_misfit_m_s)
 
   var good = List<BeamSpeed>(), beam_rejections: [Reason?; 4] = [none; 4]
+  good.reserve(4)
   for beam, reading in readings {
     match reading {
       :good(speed_m_s) => good.push(BeamSpeed { direction: directions[beam], speed_m_s })
