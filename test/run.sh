@@ -26,6 +26,11 @@ diff "$example/profiles.jsonl" out
 expect_exit 0 "$PROGRAM" --setup "$example/setup.json" --period 600 "$example/flood.jsonl"
 diff "$example/summaries.jsonl" out
 
+# README.md's two examples print just what it shows.
+(cd "$example/.." && sed -n 's/^    tmp\/main \(--setup example\)/"$PROGRAM" \1/p' README.md | sh) > out
+test "$(grep -c '"rotor"' out)" = 2
+sed -n 's/^    \({.*"\(rotor\|flow\)"\)/\1/p' "$example/../README.md" | diff - out
+
 # A recording that was cut off keeps the profiles before the cut.
 { cat "$example/pings.jsonl"; head -c 200 "$example/pings.jsonl"; } > cut
 expect_exit 1 "$PROGRAM" --setup "$example/setup.json" < cut
