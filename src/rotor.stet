@@ -90,7 +90,6 @@ fn weighted_mean(terms: [Term]) -> Speed {
   for at, term in terms {
     invariant total.units == terms[..at].sum(done => done.speed.units * done.area)
     invariant area == terms[..at].sum(done => done.area)
-    invariant area >= at
 
     total += term.speed * term.area
     area += term.area

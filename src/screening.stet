@@ -158,10 +158,6 @@ pub proof fn fast_fish_is_rejected(
 
   jump = settings.spike_speed_m_s
   quiet = screen_cells(ping, instrument, settings)
-  prove every at, cell in ping.cells {
-    near_surface = is_near_surface(ping, at, instrument, settings)
-    is_judged(quiet[at][beam], cell.speed_m_s[beam], own_fault(cell, beam, settings, near_surface))
-  }
 
   if quiet[fish.0][beam] is :good(own)
       and quiet[water.0][beam] is :good(_)

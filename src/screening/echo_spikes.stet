@@ -133,8 +133,6 @@ pub fn is_echo_spike(
   claim if has_lone_loud_echo(ping, at, beam, instrument, settings.spike_echo)
       and cell[beam] is :good(_) {
     result
-  } by {
-    cases beam
   }
 
   jump = settings.spike_echo
@@ -154,37 +152,12 @@ pub fn is_echo_spike(
   own_beam = echoes_along(ping, at, beam, clear_cells)
   along = within_two_cells(step => compare_along(own, own_beam[4 + step], jump))
 
-  prove identical(ping.cells[at].echo[beam], some(own.recorded))
-  prove if has_lone_loud_echo(ping, at, beam, instrument, jump) {
-    [own_beam[2], own_beam[3], own_beam[5], own_beam[6]].all(
-      echo => echo is none or is_far_above(own.recorded, echo, jump)
-    )
-  }
-
-  prove if has_even_echo(ping, at, beam, instrument, jump) {
-    along.all(peer => peer is not :quieter)
-  }
-
   prove if has_even_echo(ping, at, beam, instrument, jump) {
     across.all(peer => peer is not :quieter)
-  } by {
-    cases beam
-  }
-
-  prove if has_even_echo(ping, at, beam, instrument, jump) {
-    good_across.all(peer => peer is not :quieter)
-  } by {
-    cases beam
   }
 
   prove if has_lone_loud_echo(ping, at, beam, instrument, jump) {
     along.all(peer => peer is not :as_loud)
-  }
-
-  prove if has_lone_loud_echo(ping, at, beam, instrument, jump) {
-    across.count(peer => peer is :quieter) >= 2
-  } by {
-    cases beam
   }
 
   around = [across[0], across[1], across[2], along[0], along[1], along[2], along[3]]
@@ -209,9 +182,5 @@ pub proof fn echo_spikes_ignore_speeds(
   require every other in 0..4 { (in_a[other] is :good(_)) == (in_b[other] is :good(_)) }
 
   claim is_echo_spike(in_a, a, at, beam, clear_cells, instrument, settings)
-      == is_echo_spike(in_b, b, at, beam, clear_cells, instrument, settings) by {
-    cases beam
-  }
-
-  prove identical(echoes_along(a, at, beam, clear_cells), echoes_along(b, at, beam, clear_cells))
+    == is_echo_spike(in_b, b, at, beam, clear_cells, instrument, settings)
 }
